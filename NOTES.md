@@ -1,0 +1,20 @@
+# Notes
+
+## Open questions about the spec
+- **What is "a rule with at least three other examples"?** It's read in the strictest way: the very
+  drawer that holds the requested thing also holds three other things, filed there for the same
+  reasons. Those three are unseen too, so the player finds the drawer from the pattern of the others.
+- **Is reopening free while a customer waits?** Yes. The requested thing is unseen, so a drawer that
+  has been opened before is never a guess, and doesn't count as a wrong drawer.
+- **What if nothing unseen is left?** A wrong drawer shows its contents like any other, so enough
+  wrong guesses can open them all. The day then ends early, and the remaining customers don't come.
+
+## Rules that must always hold
+1. Everything sits where the hidden system puts it, and the system has just one place for it.
+2. The system never changes during a game, and nothing moves.
+3. A customer only asks for something that's in the workshop, and that I haven't seen.
+4. Whatever I'm asked for, at least three other things follow the same rule.
+5. Each wrong drawer costs me exactly one point, and reopening a drawer costs me nothing.
+6. I get ten looks, no more and no fewer, and I'm never shown the inside of a drawer I haven't opened
+   until the game is over.
+7. Ten well-chosen looks are always enough to find everything on the first try.
