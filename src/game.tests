@@ -1,0 +1,83 @@
+import ./filing { all_drawers }
+
+// A game in which the first two cabinets have been opened, and the first customer is waiting.
+fn at_first_customer(seed: Int) -> Game {
+  var game = Game.new(seed)
+  for drawer in all_drawers[..10] { _ = game.open(drawer) }
+  game.move_on()
+  game
+}
+
+fn Game.wanted(self) -> Item {
+  :searching(item) = @stage else panic("nobody is waiting")
+  item
+}
+
+fn Game.right_drawer(self) -> Drawer { @workshop.system.place(@wanted()) }
+
+test "there are ten looks, and reopening doesn't use one" {
+  var game = Game.new(1)
+  for drawer in all_drawers[..10] {
+    game.move_on()
+    expect game.stage is :browsing and game.seen_in(drawer) is none
+    expect game.open(drawer) == :looked and game.open(drawer) == :reopened
+  }
+
+  expect game.open(all_drawers[10]) == :refused and game.seen_in(all_drawers[10]) is none
+  expect game.open(all_drawers[0]) == :reopened and game.score() == 0
+}
+
+test "a wrong drawer costs a point once, and the customer keeps waiting" {
+  var game = at_first_customer(1)
+  wanted = game.wanted()
+  wrong = game.shut_drawers().filter(drawer => drawer != game.right_drawer())[0]
+  expect game.open(wrong) == :wrong and game.score() == -1
+  expect game.open(wrong) == :reopened and game.open(all_drawers[0]) == :reopened
+  game.move_on()
+  expect game.score() == -1 and game.wanted() == wanted
+  expect game.open(game.right_drawer()) == :found and game.score() == 2
+  expect game.open(game.shut_drawers()[0]) == :refused
+}
+
+test "six finds end the day, and only then is the system shown" (seed: Int) {
+  var game = at_first_customer(seed)
+  for _ in 0..6 {
+    expect game.open(game.right_drawer()) == :found and game.revealed_system() is none
+    game.move_on()
+  }
+
+  expect game.stage is :over and game.score() == 18
+  expect game.revealed_system() == game.workshop.system
+}
+
+test "the day ends early when nothing unseen is left" {
+  var game = at_first_customer(1)
+  right = game.right_drawer()
+  for drawer in all_drawers.filter(each => each != right) { _ = game.open(drawer) }
+  expect game.open(right) == :found
+  game.move_on()
+  expect game.stage is :over and game.score() == 3 - 14
+}
+
+test "however the drawers are pulled, requests are unseen and the day ends" (seed: Int, play: Int) {
+  var game = Game.new(seed), hand = random.new(play), seen = Set<Item>(), points = 0
+  while game.stage is not :over {
+    drawer = all_drawers[hand.below(25)]
+    stage = game.stage
+    was_shut = game.seen_in(drawer) is none
+    _ = game.open(drawer)
+    if game.seen_in(drawer) is some(contents) {
+      if stage is :searching(wanted) and was_shut {
+        expect not seen.has(wanted)
+        points += if contents.has(wanted) { 3 } else { -1 }
+      }
+
+      seen.extend(contents)
+    }
+
+    expect game.score() == points
+    game.move_on()
+  }
+
+  expect game.finds == 6 or game.opened.size == 25
+}
