@@ -11,7 +11,12 @@ pub type Slot = Int where 0 <= it < side
 
 pub data Drawer { cabinet: Slot, row: Slot }
 
-pub const drawer_count = side * side
+pub fn cabinet_name(cabinet: Slot) -> Str { "ABCDE"[cabinet..cabinet + 1] }
+
+// Such as "B3".
+pub fn Drawer.name(self) -> Text { "{cabinet_name(@cabinet)}{@row + 1}" }
+
+const drawer_count = side * side
 
 // Cabinet by cabinet, from the top down.
 pub const all_drawers: List<Drawer> =

@@ -143,6 +143,7 @@ pub fn Game.has_more_customers(self) -> Bool {
 // Calls the next customer, or ends the day if there are no more.
 pub fn Game.move_on(edit self) {
   claim @score() == old @score() and @opened == old @opened
+
   // A waiting customer never changes their mind.
   claim if old @stage is :searching(_) { @stage == old @stage }
 

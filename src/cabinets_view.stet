@@ -1,0 +1,70 @@
+// Draws the row of cabinets.
+import extra/term_ui as ui
+import extra/tui { Frame, Style }
+import ./app { App }
+import ./filing { Drawer, Slot, side }
+
+const face_width = 11
+const cabinet_spacing = face_width + 4
+const left_margin = 3
+
+const carcass = Style { color: :numbered(137) }
+const shut_face = Style { color: :numbered(222), background: :numbered(94) }
+const open_face = Style { color: :numbered(250), background: :numbered(235) }
+const pointer = Style { bold: true }
+
+// With room to spare there's a rail between drawers, and otherwise an underline parts them.
+pub fn show(state: App, has_rails: Bool) {
+  row_spacing = if has_rails { 2 } else { 1 }
+  height = (side - 1) * row_spacing + 3
+  ui.canvas(height: :fixed(height), (edit frame) => {
+    for row in 0..side {
+      frame.put(1, 1 + row * row_spacing, "{row + 1}", Style { dim: true })
+    }
+
+    for cabinet in 0..side {
+      left = left_margin + cabinet * cabinet_spacing
+      draw_carcass(edit frame, cabinet, left, height)
+      for row in 0..side {
+        top = 1 + row * row_spacing
+        draw_drawer(edit frame, state, Drawer { cabinet, row }, left, top, not has_rails)
+      }
+    }
+  })
+}
+
+fn draw_carcass(edit frame: Frame, cabinet: Slot, left: Int, height: Int) {
+  frame.put(left, 0, "┏{centered(" {filing.cabinet_name(cabinet)} ", "━")}┓", carcass)
+  for top in 1..height - 1 { frame.put(left, top, "┠{centered("", "─")}┨", carcass) }
+  frame.put(left, height - 1, "┗{centered("", "━")}┛", carcass)
+}
+
+fn draw_drawer(
+  edit frame: Frame,
+  state: App,
+  drawer: Drawer,
+  left: Int,
+  top: Int,
+  underline: Bool,
+) {
+  (text, style) = face(state, drawer)
+  is_selected = drawer == state.cursor
+  if is_selected {
+    frame.put(left, top, "▶{centered("", " ")}◀", pointer)
+  } else {
+    frame.put(left, top, "┃{centered("", " ")}┃", carcass)
+  }
+
+  frame.put(left + 1, top, centered(text, " "), Style { ..style, underline, reverse: is_selected })
+}
+
+// A shut drawer shows its handle, and an opened one a mark for each thing in it.
+fn face(state: App, drawer: Drawer) -> (Text, Style) {
+  contents = state.game.seen_in(drawer) else return ("╺━╸", shut_face)
+  (contents.map(_ => "▪").join(" "), open_face)
+}
+
+fn centered(text: Str, fill: Str) -> Text {
+  spare = face_width - text.char_count()
+  "{fill.repeat(spare / 2)}{text}{fill.repeat(spare - spare / 2)}"
+}
