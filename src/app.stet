@@ -1,12 +1,15 @@
 // A game, and where the player is in it. This module knows nothing about the screen.
 import ./filing { Drawer, Slot }
 import ./game { Game, Outcome }
+import ./items { Feature }
+import ./notebook { Filter }
 
 pub type App {
   // The seed of the game, by which it can be played again.
   pub readonly workshop_number: Int,
   pub readonly game: Game,
   pub readonly cursor: Drawer = Drawer { cabinet: 0, row: 0 },
+  pub readonly filter: Filter = Filter {},
   // The drawer that was last pulled, and what came of it.
   pub readonly last_pull: (Drawer, Outcome)? = none,
 }
@@ -25,4 +28,14 @@ pub fn App.move(edit self, right: i8, down: i8) {
   @cursor = Drawer { cabinet, row }
 }
 
-pub fn App.pull(edit self) { @last_pull = (@cursor, @game.open(@cursor)) }
+pub fn App.pull(edit self) {
+  outcome = @game.open(@cursor)
+  @last_pull = (@cursor, outcome)
+
+  // A filter would hide some of what's in the drawer.
+  if outcome is not :refused { @clear_filter() }
+}
+
+pub fn App.turn_filter(edit self, feature: Feature, step: i8) { @filter.turn(feature, step) }
+
+pub fn App.clear_filter(edit self) { @filter = Filter {} }

@@ -11,6 +11,8 @@ const left_margin = 3
 const carcass = Style { color: :numbered(137) }
 const shut_face = Style { color: :numbered(222), background: :numbered(94) }
 const open_face = Style { color: :numbered(250), background: :numbered(235) }
+const partly_matching_face = Style { ..open_face, color: :numbered(220) }
+const matching_face = Style { color: :numbered(231), background: :numbered(28), bold: true }
 const pointer = Style { bold: true }
 
 // With room to spare there's a rail between drawers, and otherwise an underline parts them.
@@ -58,10 +60,16 @@ fn draw_drawer(
   frame.put(left + 1, top, centered(text, " "), Style { ..style, underline, reverse: is_selected })
 }
 
-// A shut drawer shows its handle, and an opened one a mark for each thing in it.
+// A shut drawer shows its handle, and an opened one a mark for each thing in it. A drawer lights
+// up when everything in it passes the filter.
 fn face(state: App, drawer: Drawer) -> (Text, Style) {
   contents = state.game.seen_in(drawer) else return ("╺━╸", shut_face)
-  (contents.map(_ => "▪").join(" "), open_face)
+  if not state.filter.is_set() { return (contents.map(_ => "▪").join(" "), open_face) }
+
+  marks = contents.map(item => if state.filter.accepts(item) { "●" } else { "·" }).join(" ")
+  matches = contents.count(item => state.filter.accepts(item))
+  if matches == contents.size { return (marks, matching_face) }
+  (marks, if matches > 0 { partly_matching_face } else { open_face })
 }
 
 fn centered(text: Str, fill: Str) -> Text {

@@ -11,6 +11,8 @@ pub type Slot = Int where 0 <= it < side
 
 pub data Drawer { cabinet: Slot, row: Slot }
 
+Drawer is Ordered
+
 pub fn cabinet_name(cabinet: Slot) -> Str { "ABCDE"[cabinet..cabinet + 1] }
 
 // Such as "B3".

@@ -3,6 +3,8 @@ import extra/term_ui as ui
 import extra/tui { Style }
 import ./app { App }
 import ./cabinets_view
+import ./items { Feature }
+import ./notebook_view
 
 const min_columns = 80
 const min_rows = 22
@@ -33,8 +35,8 @@ fn workshop(edit state: App, rows: Size) {
   handle_keys(edit state)
   header(state)
   cabinets_view.show(state, has_rails: rows >= rows_for_rails)
-  ui.spacer()
-  ui.label("←↑↓→ move  Enter open  q quit", style: muted)
+  notebook_view.show(state)
+  ui.label("←↑↓→ move  Enter open  m u l w s filter  x clear  q quit", style: muted)
 }
 
 fn handle_keys(edit state: App) {
@@ -43,6 +45,12 @@ fn handle_keys(edit state: App) {
   if ui.is_pressed(:up) { state.move(0, -1) }
   if ui.is_pressed(:down) { state.move(0, 1) }
   if ui.is_pressed(:enter) or ui.is_pressed(:char(' ')) { state.pull() }
+  if ui.is_pressed(:char('x')) { state.clear_filter() }
+  for feature in Feature.all {
+    initial = Char(feature.title[0])
+    if ui.is_pressed(:char(initial.lower_ascii())) { state.turn_filter(feature, 1) }
+    if ui.is_pressed(:char(initial)) { state.turn_filter(feature, -1) }
+  }
 }
 
 fn header(state: App) {

@@ -1,4 +1,5 @@
 // A Session runs the view with no terminal.
+import ./notebook
 
 const up = "\x1b[A"
 const down = "\x1b[B"
@@ -34,4 +35,36 @@ test "a small window says so, and takes no key but q" {
   var player = sit_down(size: (60, 20))
   expect player.press("\rq").contains("needs 80 columns")
   expect player.state.game.opened.is_empty() and player.session.has_quit()
+}
+
+test "an opened drawer's things are listed with all their features" {
+  var player = sit_down()
+  lines = player.press("\r").lines().map(line => line.words().list().join(" "))
+  for entry in notebook.entries(player.state.game) {
+    labels = Feature.all.map(feature => "{entry.item.label(feature)}").join(" ")
+    expect lines.has("▶ A1 {entry.item.name()} {labels}")
+  }
+}
+
+test "each feature has a key that filters the notebook and marks the drawers" {
+  (key, feature) =
+    each(("m", Feature.material), ("u", :purpose), ("l", :length), ("w", :wear), ("s", :source))
+  var player = sit_down()
+  _ = player.press("\r{right}\r{down}\r")
+  seen = notebook.entries(player.state.game)
+  for value in 0..5 {
+    matches = seen.count(entry => entry.item.value(feature) == value)
+    screen = player.press(key)
+    expect screen.contains("{matches} of {seen.size} things") and screen.count("●") == matches
+    expect screen.contains("Nothing you've seen matches") == (matches == 0)
+  }
+
+  _ = player.press(key.upper_ascii())
+  expect player.state.filter.value(feature) == 3
+}
+
+test "x clears the filter, and so does opening a drawer" {
+  var player = sit_down()
+  _ = player.press("mw" + each("x", "\r"))
+  expect not player.state.filter.is_set()
 }

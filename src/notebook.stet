@@ -1,0 +1,49 @@
+// The things seen so far, and the filter that the player reads them through.
+import ./filing { Drawer }
+import ./game { Game }
+import ./items { Feature, Item, Value, feature_count, value_count }
+
+pub data Entry { drawer: Drawer, item: Item }
+
+// For each feature, the value that a thing must have, or none if any will do.
+pub data Filter { values: [Value?; feature_count] = [none; feature_count] }
+
+pub fn Filter.value(self, feature: Feature) -> Value? { @values[Int(feature)] }
+
+pub fn Filter.is_set(self) -> Bool { @values.any(value => value is not none) }
+
+pub fn Filter.accepts(self, item: Item) -> Bool {
+  Feature.all.all(feature => @value(feature) is none or @value(feature) == item.value(feature))
+}
+
+// Steps around a ring of "any" and then each value, beginning with `first`.
+pub fn Filter.turn(edit self, feature: Feature, step: i8, first: Value = 0) {
+  position = if @value(feature) is some(value) {
+    (value - first).floor_mod(value_count) + 1
+  } else {
+    0
+  }
+
+  next = (position + step).floor_mod(value_count + 1)
+  @values[Int(feature)] = if next == 0 { none } else { (first + next - 1) % value_count }
+}
+
+// What has been seen and passes the filter, in the order of the drawers.
+pub fn entries(game: Game, filter: Filter = Filter {}) -> List<Entry> {
+  var found = List<Entry>()
+  for drawer in filing.all_drawers {
+    contents = game.seen_in(drawer) else continue
+    for item in contents {
+      if filter.accepts(item) { found.push(Entry { drawer, item }) }
+    }
+  }
+
+  found
+}
+
+// Where a page of `height` entries begins, so that the cursor's drawer is in the middle of it.
+pub fn page_start(listed: [Entry], cursor: Drawer, height: Size) -> Size {
+  earlier = listed.count(entry => entry.drawer < cursor)
+  own = listed.count(entry => entry.drawer == cursor)
+  (earlier - (height - own) / 2).clamp(0, max(listed.size - height, 0))
+}

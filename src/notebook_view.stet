@@ -1,0 +1,86 @@
+// Draws the notebook: a table of the things seen so far, under the filter.
+import extra/term_ui as ui
+import extra/tui { Color, Run, Style }
+import ./app { App }
+import ./items { Feature, Item, value_count }
+import ./notebook { Entry }
+
+const place_width = 6
+const name_width = 15
+const feature_width = 11
+
+// The heading, the titles and the filter.
+const rows_above_entries = 3
+
+// Each value has a color, so that a column in which they all agree stands out.
+const value_colors: [Color; value_count] = [:cyan, :yellow, :magenta, :green, :usual]
+const muted = Style { dim: true }
+
+pub fn show(state: App) {
+  ui.with_size((columns, rows) => {
+    height = max(rows - rows_above_entries, 0)
+    listed = notebook.entries(state.game, state.filter)
+    start = notebook.page_start(listed, state.cursor, height)
+    page = listed[start..].first_items(height)
+    heading(state, listed.size, above: start, below: listed.size - start - page.size, columns)
+    titles()
+    filter_row(state)
+    for entry in page { entry_row(entry, is_selected: entry.drawer == state.cursor) }
+    if page.is_empty() and state.filter.is_set() {
+      ui.label("Nothing you've seen matches. Press x to clear the filter.", align: :center)
+    }
+  })
+}
+
+fn heading(state: App, listed: Size, above: Int, below: Int, columns: Size) {
+  seen = notebook.entries(state.game).size
+  matching = if state.filter.is_set() { "{listed} of " } else { "" }
+  var text = "── Notebook: {matching}{seen} things seen "
+  if above > 0 { text.add("── {above} above ") }
+  if below > 0 { text.add("── {below} below ") }
+  ui.label(text + "─".repeat(max(columns - text.char_count(), 0)), style: muted)
+}
+
+// A title's first letter is the key that filters by it.
+fn titles() {
+  var runs: List<Run> = [cell("", place_width + name_width, muted)]
+  for feature in Feature.all {
+    runs.push(Run { text: feature.title[..1], style: Style { bold: true, underline: true } })
+    runs.push(cell(feature.title[1..], feature_width - 1, Style { bold: true }))
+  }
+
+  ui.styled_text(runs, wraps: false)
+}
+
+fn filter_row(state: App) {
+  var runs: List<Run> = [cell("", place_width, muted), cell("Filter:", name_width, muted)]
+  for feature in Feature.all {
+    if state.filter.value(feature) is some(value) {
+      label = feature.label(value)
+      runs.push(Run { text: label, style: Style { color: value_colors[value], reverse: true } })
+      runs.push(cell("", feature_width - label.size, muted))
+    } else {
+      runs.push(cell("any", feature_width, muted))
+    }
+  }
+
+  ui.styled_text(runs, wraps: false)
+}
+
+fn entry_row(entry: Entry, is_selected: Bool) {
+  marker = if is_selected { "▶" } else { " " }
+  item_row("{marker} {entry.drawer.name()}", entry.item, bold: is_selected)
+}
+
+pub fn item_row(place: Str, item: Item, bold: Bool) {
+  style = Style { bold }
+  var runs: List<Run> = [cell(place, place_width, style), cell(item.name(), name_width, style)]
+  for feature in Feature.all {
+    color = value_colors[item.value(feature)]
+    runs.push(cell(item.label(feature), feature_width, Style { color, bold }))
+  }
+
+  ui.styled_text(runs, wraps: false)
+}
+
+fn cell(text: Str, width: Size, style: Style) -> Run { Run { text: text.pad_end(width), style } }
