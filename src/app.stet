@@ -36,6 +36,17 @@ pub fn App.pull(edit self) {
   if outcome is not :refused { @clear_filter() }
 }
 
-pub fn App.turn_filter(edit self, feature: Feature, step: i8) { @filter.turn(feature, step) }
+pub fn App.move_on(edit self) {
+  if not @game.can_move_on() { return }
+  @game.move_on()
+  @last_pull = none
+  @clear_filter()
+}
+
+// While a customer waits, one press filters by what their request has.
+pub fn App.turn_filter(edit self, feature: Feature, step: i8) {
+  first = if @game.stage is :searching(wanted) { wanted.value(feature) } else { 0 }
+  @filter.turn(feature, step, first)
+}
 
 pub fn App.clear_filter(edit self) { @filter = Filter {} }

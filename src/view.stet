@@ -3,8 +3,10 @@ import extra/term_ui as ui
 import extra/tui { Style }
 import ./app { App }
 import ./cabinets_view
+import ./game { Game, customer_count }
 import ./items { Feature }
 import ./notebook_view
+import ./story { Mood }
 
 const min_columns = 80
 const min_rows = 22
@@ -25,18 +27,19 @@ pub fn show(edit state: App) {
 
     ui.row(height: :fill, () => {
       ui.spacer()
-      ui.column(width: :fixed(min_columns), padding: (1, 0), () => workshop(edit state, rows))
+      ui.column(width: :fixed(min_columns), padding: (1, 0), () => play(edit state, rows))
       ui.spacer()
     })
   })
 }
 
-fn workshop(edit state: App, rows: Size) {
+fn play(edit state: App, rows: Size) {
   handle_keys(edit state)
   header(state)
   cabinets_view.show(state, has_rails: rows >= rows_for_rails)
+  narration(state)
   notebook_view.show(state)
-  ui.label("←↑↓→ move  Enter open  m u l w s filter  x clear  q quit", style: muted)
+  ui.label("←↑↓→ move  Enter open  m u l w s filter  x clear  c customer  q quit", style: muted)
 }
 
 fn handle_keys(edit state: App) {
@@ -45,6 +48,7 @@ fn handle_keys(edit state: App) {
   if ui.is_pressed(:up) { state.move(0, -1) }
   if ui.is_pressed(:down) { state.move(0, 1) }
   if ui.is_pressed(:enter) or ui.is_pressed(:char(' ')) { state.pull() }
+  if ui.is_pressed(:char('c')) { state.move_on() }
   if ui.is_pressed(:char('x')) { state.clear_filter() }
   for feature in Feature.all {
     initial = Char(feature.title[0])
@@ -57,6 +61,29 @@ fn header(state: App) {
   ui.row(gap: 2, () => {
     ui.label("The Old Carpenter's Drawers", style: Style { bold: true })
     ui.label("No. {state.workshop_number}", style: muted, width: :fill)
-    ui.label("{state.game.looks_left.with_noun("look", "looks")} left", style: Style { bold: true })
+    ui.label(progress(state.game), style: Style { bold: true })
+  })
+}
+
+fn progress(played: Game) -> Text {
+  if played.stage is :browsing { return "{played.looks_left.with_noun("look", "looks")} left" }
+  "Found {played.finds} of {customer_count}   Score {played.score()}"
+}
+
+table mood_style(mood: Mood) -> Style {
+  :plain => Style {}
+  :good  => Style { color: :green, bold: true }
+  :bad   => Style { color: :red, bold: true }
+}
+
+// The request lines up with the notebook's columns, to be compared with what's below it.
+fn narration(state: App) {
+  ui.column(height: :fixed(3), () => {
+    for line in story.narration(state) { ui.label(line.text, style: mood_style(line.mood)) }
+    match state.game.stage {
+      :searching(item) => notebook_view.item_row("Find:", item, bold: true)
+      :served(item) => notebook_view.item_row("Found", item, bold: false)
+      :browsing | :over => {}
+    }
   })
 }

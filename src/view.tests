@@ -1,5 +1,9 @@
 // A Session runs the view with no terminal.
+import random
+import ./filing { Drawer, all_drawers }
+import ./items { Item }
 import ./notebook
+import ./workshop { Workshop }
 
 const up = "\x1b[A"
 const down = "\x1b[B"
@@ -16,6 +20,29 @@ fn sit_down(workshop_number: Int = 1, size: (Int, Int) = (80, 24)) -> Player {
 fn Player.press(edit self, keys: Str) -> Text {
   @session.send_keys(keys)
   @session.render((edit provider) => with ui.View = edit provider { show(edit @state) }).text()
+}
+
+// Walks to a drawer with the arrows, and pulls it.
+fn Player.pull(edit self, drawer: Drawer) -> Text {
+  to_corner = (left + up).repeat(4)
+  @press("{to_corner}{right.repeat(drawer.cabinet)}{down.repeat(drawer.row)}\r")
+}
+
+// Opens the first two cabinets, and calls a customer.
+fn Player.open_shop(edit self) -> Text {
+  for drawer in all_drawers[..10] { _ = @pull(drawer) }
+  @press("c")
+}
+
+fn Player.wanted(self) -> Item {
+  :searching(item) = @state.game.stage else panic("nobody is waiting")
+  item
+}
+
+// This cheats, by building the same workshop again.
+fn Player.right_drawer(self) -> Drawer {
+  var rng = random.new(@state.workshop_number)
+  Workshop.new(edit rng).system.place(@wanted())
 }
 
 test "a game begins with 25 shut drawers" {
@@ -67,4 +94,38 @@ test "x clears the filter, and so does opening a drawer" {
   var player = sit_down()
   _ = player.press("mw" + each("x", "\r"))
   expect not player.state.filter.is_set()
+}
+
+test "an eleventh look is refused, and no customer comes until called" {
+  var player = sit_down()
+  expect player.press("c").contains("10 looks left")
+  for drawer in all_drawers[..10] { _ = player.pull(drawer) }
+  screen = player.pull(all_drawers[10])
+  expect screen.contains("C1 stays shut") and screen.contains("press c to call the first customer")
+  expect screen.count("╺━╸") == 15
+}
+
+test "a customer's request is shown in full, and the score follows the drawers" {
+  var player = sit_down()
+  lines = player.open_shop().lines().map(line => line.words().list().join(" "))
+  labels = Feature.all.map(feature => "{player.wanted().label(feature)}").join(" ")
+  expect lines.has("Find: {player.wanted().name()} {labels}")
+
+  home = player.right_drawer()
+  wrong = all_drawers[10..].filter(drawer => drawer != home)[0]
+  missed = player.pull(wrong)
+  expect missed.contains("It isn't in {wrong.name()}") and missed.contains("Score -1")
+  reopened = player.pull(wrong)
+  expect reopened.contains("which is free") and reopened.contains("Score -1")
+  found = player.pull(home)
+  expect found.contains("Found it!") and found.contains("Found 1 of 6   Score 2")
+}
+
+test "while a customer waits, one press filters by their request" {
+  var player = sit_down()
+  _ = player.open_shop()
+  _ = player.press("mulws")
+  expect Feature.all.all(
+    feature => player.state.filter.value(feature) == player.wanted().value(feature)
+  )
 }

@@ -1,0 +1,85 @@
+// What the game says to the player.
+import ./app { App }
+import ./filing { Drawer }
+import ./game { customer_count, points_per_find }
+
+pub type Mood = plain | good | bad
+
+pub data Line { text: Text, mood: Mood = :plain }
+
+table Customer | title: Str       | request: Str {
+  baker        | "The baker"      | "Be quick, I've loaves in the oven."
+  vicar        | "The vicar"      | "He could lay hands on it in the dark."
+  ferryman     | "The ferryman"   | "He borrowed it the year of the flood."
+  teacher      | "The teacher"    | "I do hope you've done your homework."
+  fiddler      | "The fiddler"    | "No other will do. I've tried them."
+  beekeeper    | "The beekeeper"  | "No sudden moves. Some came with me."
+  undertaker   | "The undertaker" | "Take your time. My client will wait."
+  doctor       | "The doctor"     | "Best not ask what it's for."
+  clockmaker   | "The clockmaker" | "He never took more than four seconds."
+  innkeeper    | "The innkeeper"  | "There's a bet on you at the inn."
+  sister       | "His sister"     | "You should see what he did to my pantry."
+}
+
+// Two lines: what's going on, and then what to make of it.
+pub fn narration(state: App) -> [Line; 2] {
+  match state.game.stage {
+    :browsing => browsing(state)
+    :searching(_) => searching(state)
+    :served(item) => served(state, item.name())
+    :over => [Line { text: "The day is over." }, Line { text: "" }]
+  }
+}
+
+fn browsing(state: App) -> [Line; 2] {
+  event = match state.last_pull {
+    none => "Nothing is labeled, but everything has its place."
+    some((drawer, :reopened)) => reopening(drawer)
+    some((drawer, :refused)) => "You have no looks left, so {drawer.name()} stays shut."
+    some((drawer, _)) => "You open {drawer.name()}. What do these things have in common?"
+  }
+
+  advice = match state.game.looks_left {
+    0 => Line { text: "Study your notebook, then press c to call the first customer.", mood: :good }
+    game.look_count => Line { text: "Choose a drawer with the arrows, and open it with Enter." }
+    else => Line { text: "Filter with m, u, l, w or s to see where else such things turn up." }
+  }
+
+  [Line { text: event }, advice]
+}
+
+fn searching(state: App) -> [Line; 2] {
+  visitor = customer(state, state.game.finds)
+  advice = match state.last_pull {
+    some((drawer, :wrong)) => Line {
+      text: "It isn't in {drawer.name()}, and that costs a point. But what is in there?",
+      mood: :bad,
+    }
+    some((drawer, _)) => Line { text: reopening(drawer) }
+    none => Line { text: "Which drawer is it in? Each wrong one costs a point." }
+  }
+
+  [Line { text: "{visitor.title} comes in. \"{visitor.request}\"" }, advice]
+}
+
+fn served(state: App, item_name: Str) -> [Line; 2] {
+  visitor = customer(state, state.game.finds - 1)
+  advice = if state.game.has_more_customers() {
+    "Press c to call the next customer."
+  } else if state.game.finds < customer_count {
+    "Every drawer is open, so there's nothing left to find. Press c to close up."
+  } else {
+    "That was the last customer. Press c to close up."
+  }
+
+  event = "Found it! {visitor.title} is glad of the {item_name}. You earn {points_per_find} points."
+  [Line { text: event, mood: :good }, Line { text: advice }]
+}
+
+fn reopening(drawer: Drawer) -> Text { "You look through {drawer.name()} again, which is free." }
+
+// The villagers come in turn, and each workshop begins with a different one.
+fn customer(state: App, earlier_visits: Int) -> Customer {
+  count = Customer.all.size
+  Customer.all[(state.workshop_number.floor_mod(count) + earlier_visits) % count]
+}
