@@ -26,7 +26,7 @@ pub fn show(state: App, has_rails: Bool) {
 
     for cabinet in 0..side {
       left = left_margin + cabinet * cabinet_spacing
-      draw_carcass(edit frame, cabinet, left, height)
+      draw_carcass(edit frame, plates(state, cabinet), left, height)
       for row in 0..side {
         top = 1 + row * row_spacing
         draw_drawer(edit frame, state, Drawer { cabinet, row }, left, top, not has_rails)
@@ -35,10 +35,18 @@ pub fn show(state: App, has_rails: Bool) {
   })
 }
 
-fn draw_carcass(edit frame: Frame, cabinet: Slot, left: Int, height: Int) {
-  frame.put(left, 0, "┏{centered(" {filing.cabinet_name(cabinet)} ", "━")}┓", carcass)
+// What's written on a cabinet's top and base. The labels only go on when the game is over.
+fn plates(state: App, cabinet: Slot) -> (Text, Text) {
+  name = filing.cabinet_name(cabinet)
+  system = state.game.revealed_system() else return (" {name} ", "")
+  label = system.cabinets_by.label(system.cabinet_value(cabinet))
+  (" {label} ", "by {system.drawers_by[cabinet].title.lower_ascii()}")
+}
+
+fn draw_carcass(edit frame: Frame, plate: (Text, Text), left: Int, height: Int) {
+  frame.put(left, 0, "┏{centered(plate.0, "━")}┓", carcass)
   for top in 1..height - 1 { frame.put(left, top, "┠{centered("", "─")}┨", carcass) }
-  frame.put(left, height - 1, "┗{centered("", "━")}┛", carcass)
+  frame.put(left, height - 1, "┗{centered(plate.1, "━")}┛", carcass)
 }
 
 fn draw_drawer(
@@ -63,6 +71,11 @@ fn draw_drawer(
 // A shut drawer shows its handle, and an opened one a mark for each thing in it. A drawer lights
 // up when everything in it passes the filter.
 fn face(state: App, drawer: Drawer) -> (Text, Style) {
+  if state.game.revealed_system() is some(system) {
+    label = system.drawers_by[drawer.cabinet].label(system.drawer_value(drawer))
+    return (label, if state.game.opened.has(drawer) { open_face } else { shut_face })
+  }
+
   contents = state.game.seen_in(drawer) else return ("╺━╸", shut_face)
   if not state.filter.is_set() { return (contents.map(_ => "▪").join(" "), open_face) }
 

@@ -1,7 +1,7 @@
 // What the game says to the player.
 import ./app { App }
 import ./filing { Drawer }
-import ./game { customer_count, points_per_find }
+import ./game { Game, customer_count, points_per_find }
 
 pub type Mood = plain | good | bad
 
@@ -27,7 +27,7 @@ pub fn narration(state: App) -> [Line; 2] {
     :browsing => browsing(state)
     :searching(_) => searching(state)
     :served(item) => served(state, item.name())
-    :over => [Line { text: "The day is over." }, Line { text: "" }]
+    :over => ending(state.game)
   }
 }
 
@@ -74,6 +74,24 @@ fn served(state: App, item_name: Str) -> [Line; 2] {
 
   event = "Found it! {visitor.title} is glad of the {item_name}. You earn {points_per_find} points."
   [Line { text: event, mood: :good }, Line { text: advice }]
+}
+
+fn ending(played: Game) -> [Line; 2] {
+  best = customer_count * points_per_find
+  mistakes = played.wrong_drawers.with_noun("wrong drawer", "wrong drawers")
+  [
+    Line {
+      text: "You scored {played.score()} out of {best}, with {mistakes}. His system is shown above.",
+    },
+    Line { text: "He sends word: \"{verdict(best - played.score())}\"", mood: :good },
+  ]
+}
+
+table verdict(points_lost: Int) -> Str {
+  0     => "Forty years, and nobody else ever saw it. The shop is yours."
+  1..=2 => "Nearly as I'd have done it. You'll make a journeyman."
+  3..=6 => "You have the cabinets, I think. Now mind the drawers."
+  else  => "I could hear the rummaging from my garden."
 }
 
 fn reopening(drawer: Drawer) -> Text { "You look through {drawer.name()} again, which is free." }

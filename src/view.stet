@@ -1,7 +1,7 @@
 // How the screen is laid out, and what each key does.
 import extra/term_ui as ui
 import extra/tui { Style }
-import ./app { App }
+import ./app { App, random_workshop }
 import ./cabinets_view
 import ./game { Game, customer_count }
 import ./items { Feature }
@@ -39,7 +39,8 @@ fn play(edit state: App, rows: Size) {
   cabinets_view.show(state, has_rails: rows >= rows_for_rails)
   narration(state)
   notebook_view.show(state)
-  ui.label("←↑↓→ move  Enter open  m u l w s filter  x clear  c customer  q quit", style: muted)
+  next = if state.game.stage is :over { "n new game" } else { "c customer" }
+  ui.label("←↑↓→ move  Enter open  m u l w s filter  x clear  {next}  q quit", style: muted)
 }
 
 fn handle_keys(edit state: App) {
@@ -49,6 +50,7 @@ fn handle_keys(edit state: App) {
   if ui.is_pressed(:down) { state.move(0, 1) }
   if ui.is_pressed(:enter) or ui.is_pressed(:char(' ')) { state.pull() }
   if ui.is_pressed(:char('c')) { state.move_on() }
+  if state.game.stage is :over and ui.is_pressed(:char('n')) { state = App.new(random_workshop()) }
   if ui.is_pressed(:char('x')) { state.clear_filter() }
   for feature in Feature.all {
     initial = Char(feature.title[0])
@@ -83,7 +85,8 @@ fn narration(state: App) {
     match state.game.stage {
       :searching(item) => notebook_view.item_row("Find:", item, bold: true)
       :served(item) => notebook_view.item_row("Found", item, bold: false)
-      :browsing | :over => {}
+      :over => ui.label("Press n for a new workshop, or q to quit.")
+      :browsing => {}
     }
   })
 }

@@ -129,3 +129,38 @@ test "while a customer waits, one press filters by their request" {
     feature => player.state.filter.value(feature) == player.wanted().value(feature)
   )
 }
+
+// Serves everyone on the first try, and closes up.
+fn Player.finish(edit self) -> Text {
+  _ = @open_shop()
+  for _ in 0..6 {
+    _ = @pull(@right_drawer())
+    _ = @press("c")
+  }
+
+  @press("")
+}
+
+test "at the end, the labels on the cabinets describe what's in them" {
+  var player = sit_down(each(1, 2, 3))
+  screen = player.finish()
+  expect screen.contains("You scored 18 out of 18") and screen.contains("The shop is yours")
+
+  lines = screen.lines().map(line => line.char_list())
+  for entry in notebook.entries(player.state.game) {
+    start = 5 + 15 * entry.drawer.cabinet
+    for row in [1, 2 + entry.drawer.row] {
+      label = lines[row][start..start + 11].map(char => "{char}").join("")
+      expect Feature.all.any(feature => label.contains(entry.item.label(feature)))
+    }
+  }
+}
+
+test "n starts a new game, but only once this one is over" {
+  var player = sit_down(-1)
+  expect player.press("\rn").contains("9 looks left")
+  _ = player.finish()
+  screen = player.press("n")
+  expect screen.contains("10 looks left") and screen.count("╺━╸") == 25
+  expect player.state.workshop_number > 0
+}
