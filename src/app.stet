@@ -8,6 +8,7 @@ pub type App {
   // The seed of the game, by which it can be played again.
   pub readonly workshop_number: Int,
   pub readonly game: Game,
+  pub is_reading_letter: Bool = false,
   pub readonly cursor: Drawer = Drawer { cabinet: 0, row: 0 },
   pub readonly filter: Filter = Filter {},
   // The drawer that was last pulled, and what came of it.

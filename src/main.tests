@@ -19,6 +19,14 @@ test "q quits, and the terminal is put back" {
   expect Stdout.out.contains("Carpenter")
 }
 
+test "--workshop chooses the game" {
+  run_as_written()
+  Env.arguments = ["--workshop", "4821"]
+  Stdin.after(1s, "\r")
+  Stdin.after(2s, "q")
+  expect main() == 0 and Stdout.out.contains("No. 4821")
+}
+
 test "Ctrl-C isn't a success" {
   run_as_written()
   Stdin.after(1s, "\x03")

@@ -5,6 +5,7 @@ import ./app { App, random_workshop }
 import ./cabinets_view
 import ./game { Game, customer_count }
 import ./items { Feature }
+import ./letter
 import ./notebook_view
 import ./story { Mood }
 
@@ -27,10 +28,21 @@ pub fn show(edit state: App) {
 
     ui.row(height: :fill, () => {
       ui.spacer()
-      ui.column(width: :fixed(min_columns), padding: (1, 0), () => play(edit state, rows))
+      ui.column(width: :fixed(min_columns), padding: (1, 0), () => {
+        if state.is_reading_letter { read_letter(edit state) } else { play(edit state, rows) }
+      })
+
       ui.spacer()
     })
   })
+}
+
+fn read_letter(edit state: App) {
+  for key in [tui.Key.enter, :escape, :char(' '), :char('?')] {
+    if ui.is_pressed(key) { state.is_reading_letter = false }
+  }
+
+  letter.show()
 }
 
 fn play(edit state: App, rows: Size) {
@@ -40,7 +52,7 @@ fn play(edit state: App, rows: Size) {
   narration(state)
   notebook_view.show(state)
   next = if state.game.stage is :over { "n new game" } else { "c customer" }
-  ui.label("←↑↓→ move  Enter open  m u l w s filter  x clear  {next}  q quit", style: muted)
+  ui.label("←↑↓→ move  Enter open  m u l w s filter  x clear  {next}  ? help  q quit", style: muted)
 }
 
 fn handle_keys(edit state: App) {
@@ -51,6 +63,7 @@ fn handle_keys(edit state: App) {
   if ui.is_pressed(:enter) or ui.is_pressed(:char(' ')) { state.pull() }
   if ui.is_pressed(:char('c')) { state.move_on() }
   if state.game.stage is :over and ui.is_pressed(:char('n')) { state = App.new(random_workshop()) }
+  if ui.is_pressed(:char('?')) { state.is_reading_letter = true }
   if ui.is_pressed(:char('x')) { state.clear_filter() }
   for feature in Feature.all {
     initial = Char(feature.title[0])

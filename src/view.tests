@@ -164,3 +164,11 @@ test "n starts a new game, but only once this one is over" {
   expect screen.contains("10 looks left") and screen.count("╺━╸") == 25
   expect player.state.workshop_number > 0
 }
+
+test "the letter fits the smallest window, and closing it doesn't open a drawer" {
+  var player = sit_down(size: (80, 22))
+  screen = player.press("?")
+  expect screen.contains("To my apprentice") and screen.contains("go into the workshop")
+  expect not screen.contains("…")
+  expect player.press(each("\r", " ", "?")).contains("10 looks left")
+}
