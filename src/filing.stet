@@ -85,5 +85,6 @@ fn invent_order(edit rng: Rng, feature: Feature) -> Order {
   var order: [Value; side] = [0, 1, 2, 3, 4]
   if not feature.is_graded { rng.shuffle(edit order) } else if rng.chance(0.5) { order.reverse() }
 
+  // allow(slow-guard): it checks five numbers, once a game.
   order
 }
