@@ -1,7 +1,7 @@
 // A game, and where the player is in it. This module knows nothing about the screen.
 import ./filing { Drawer, Slot }
 import ./game { Game, Outcome }
-import ./items { Feature }
+import ./items { Feature, Item }
 import ./notebook { Filter }
 
 pub type App {
@@ -44,10 +44,17 @@ pub fn App.move_on(edit self) {
   @clear_filter()
 }
 
-// While a customer waits, one press filters by what their request has.
 pub fn App.turn_filter(edit self, feature: Feature, step: i8) {
-  first = if @game.stage is :searching(wanted) { wanted.value(feature) } else { 0 }
+  first = if @thing_in_hand() is some(item) { item.value(feature) } else { 0 }
   @filter.turn(feature, step, first)
+}
+
+// What the player most likely wants to filter by: the customer's request, or else the first thing
+// in the selected drawer.
+fn App.thing_in_hand(self) -> Item? {
+  if @game.stage is :searching(wanted) { return wanted }
+  contents = try @game.seen_in(@cursor)
+  contents[0]
 }
 
 pub fn App.clear_filter(edit self) { @filter = Filter {} }

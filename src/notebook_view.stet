@@ -2,6 +2,7 @@
 import extra/term_ui as ui
 import extra/tui { Color, Run, Style }
 import ./app { App }
+import ./filing { Drawer }
 import ./items { Feature, Item, value_count }
 import ./notebook { Entry }
 
@@ -25,7 +26,7 @@ pub fn show(state: App) {
     heading(state, listed.size, above: start, below: listed.size - start - page.size, columns)
     titles()
     filter_row(state)
-    for entry in page { entry_row(entry, is_selected: entry.drawer == state.cursor) }
+    entry_rows(page, state.cursor)
     if page.is_empty() and state.filter.is_set() {
       ui.label("Nothing you've seen matches. Press x to clear the filter.", align: :center)
     }
@@ -67,9 +68,23 @@ fn filter_row(state: App) {
   ui.styled_text(runs, wraps: false)
 }
 
-fn entry_row(entry: Entry, is_selected: Bool) {
-  marker = if is_selected { "▶" } else { " " }
-  item_row("{marker} {entry.drawer.name()}", entry.item, bold: is_selected)
+// A drawer is named once, and a bracket joins its things.
+fn entry_rows(page: [Entry], cursor: Drawer) {
+  for index, entry in page {
+    is_first = page.get(index - 1)?.drawer != entry.drawer
+    is_last = page.get(index + 1)?.drawer != entry.drawer
+    is_selected = entry.drawer == cursor
+    marker = if is_selected { "▶" } else { " " }
+    place = if is_first {
+      "{marker} {entry.drawer.name()}"
+    } else if is_last {
+      "   └"
+    } else {
+      "   │"
+    }
+
+    item_row(place, entry.item, bold: is_selected)
+  }
 }
 
 pub fn item_row(place: Str, item: Item, bold: Bool) {

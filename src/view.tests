@@ -67,9 +67,11 @@ test "a small window says so, and takes no key but q" {
 test "an opened drawer's things are listed with all their features" {
   var player = sit_down()
   lines = player.press("\r").lines().map(line => line.words().list().join(" "))
-  for entry in notebook.entries(player.state.game) {
+  seen = notebook.entries(player.state.game)
+  for index, entry in seen {
+    place = if index == 0 { "▶ A1" } else if index == seen.size - 1 { "└" } else { "│" }
     labels = Feature.all.map(feature => "{entry.item.label(feature)}").join(" ")
-    expect lines.has("▶ A1 {entry.item.name()} {labels}")
+    expect lines.has("{place} {entry.item.name()} {labels}")
   }
 }
 
@@ -77,7 +79,7 @@ test "each feature has a key that filters the notebook and marks the drawers" {
   (key, feature) =
     each(("m", Feature.material), ("u", :purpose), ("l", :length), ("w", :wear), ("s", :source))
   var player = sit_down()
-  _ = player.press("\r{right}\r{down}\r")
+  _ = player.press("\r{right}\r{down}\r{down}")
   seen = notebook.entries(player.state.game)
   for value in 0..5 {
     matches = seen.count(entry => entry.item.value(feature) == value)
@@ -88,6 +90,14 @@ test "each feature has a key that filters the notebook and marks the drawers" {
 
   _ = player.press(key.upper_ascii())
   expect player.state.filter.value(feature) == 3
+}
+
+test "on an opened drawer, one press filters by what's in it" {
+  var player = sit_down()
+  screen = player.press("\rmulws")
+  first = notebook.entries(player.state.game)[0].item
+  expect Feature.all.all(feature => player.state.filter.value(feature) == first.value(feature))
+  expect screen.contains("▶ A1  {first.name()}")
 }
 
 test "x clears the filter, and so does opening a drawer" {
