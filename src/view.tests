@@ -141,8 +141,7 @@ test "while a customer waits, one press filters by their request" {
 }
 
 // Serves everyone on the first try, and closes up.
-fn Player.finish(edit self) -> Text {
-  _ = @open_shop()
+fn Player.serve_everyone(edit self) -> Text {
   for _ in 0..6 {
     _ = @pull(@right_drawer())
     _ = @press("c")
@@ -153,7 +152,8 @@ fn Player.finish(edit self) -> Text {
 
 test "at the end, the labels on the cabinets describe what's in them" {
   var player = sit_down(each(1, 2, 3))
-  screen = player.finish()
+  _ = player.open_shop()
+  screen = player.serve_everyone()
   expect screen.contains("You scored 18 out of 18") and screen.contains("The shop is yours")
 
   lines = screen.lines().map(line => line.char_list())
@@ -169,7 +169,8 @@ test "at the end, the labels on the cabinets describe what's in them" {
 test "n starts a new game, but only once this one is over" {
   var player = sit_down(-1)
   expect player.press("\rn").contains("9 looks left")
-  _ = player.finish()
+  _ = player.open_shop()
+  _ = player.serve_everyone()
   screen = player.press("n")
   expect screen.contains("10 looks left") and screen.count("╺━╸") == 25
   expect player.state.workshop_number > 0
@@ -181,4 +182,31 @@ test "the letter fits the smallest window, and closing it doesn't open a drawer"
   expect screen.contains("To my apprentice") and screen.contains("go into the workshop")
   expect not screen.contains("…")
   expect player.press(each("\r", " ", "?")).contains("10 looks left")
+}
+
+test "whatever is pressed, a game can be finished and nothing is cut off" (seed: i32, play: Int) {
+  keys = [up, down, left, right, "\r", "\r", "c", "m", "u", "l", "W", "S", "x", "?"]
+  var player = sit_down(seed, size: (80, 22 + play.floor_mod(12))), hand = random.new(play)
+  while player.state.game.stage is not :over {
+    screen = if hand.chance(0.5) {
+      player.pull(all_drawers[hand.below(25)])
+    } else {
+      player.press(keys[hand.below(keys.size)].repeat(1 + hand.below(2)))
+    }
+
+    expect not screen.contains("…")
+  }
+}
+
+test "every verdict fits on the screen" {
+  mistakes = each(0, 1, 3, 8)
+  var player = sit_down()
+  _ = player.open_shop()
+  home = player.right_drawer()
+  for drawer in all_drawers[10..].filter(each => each != home)[..mistakes] {
+    _ = player.pull(drawer)
+  }
+
+  screen = player.serve_everyone()
+  expect screen.contains("You scored {18 - mistakes} out of 18") and not screen.contains("…")
 }
