@@ -144,8 +144,14 @@ pub fn Game.has_more_customers(self) -> Bool {
 pub fn Game.move_on(edit self) {
   claim @score() == old @score() and @opened == old @opened
 
-  // A waiting customer never changes their mind.
-  claim if old @stage is :searching(_) { @stage == old @stage }
+  // No request changes and no look is forfeited. Six customers come, while any drawer is shut.
+  claim if old @stage is :searching(_) | :over or old @looks_left > 0 {
+    @stage == old @stage
+  } else if @finds < 6 and (any drawer in filing.all_drawers { not @opened.has(drawer) }) {
+    @stage is :searching(_)
+  } else {
+    @stage is :over
+  }
 
   if not @can_move_on() { return }
   if not @has_more_customers() {
