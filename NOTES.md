@@ -15,6 +15,21 @@
 3. A customer only asks for something that's in the workshop, and that I haven't seen.
 4. Whatever I'm asked for, at least three other things follow the same rule.
 5. Each wrong drawer costs me exactly one point, and reopening a drawer costs me nothing.
-6. I get ten looks, no more and no fewer, and I'm never shown the inside of a drawer I haven't opened
-   until the game is over.
+6. I get ten looks, no more and no fewer. I never see inside a drawer that I haven't opened, or see
+   the system before the game is over.
 7. Ten well-chosen looks are always enough to find everything on the first try.
+
+## Other rules that a player would notice
+- A drawer holds four or five different things. They share two features, and never a third.
+- The five cabinets sort their drawers by three features, at least one of which is length or wear.
+  The remaining feature means nothing.
+- A shut drawer won't open after the last look, or between customers, so a stray Enter costs nothing.
+- A customer waits until their thing is found, so the score can go below zero. The thing stays in
+  its drawer and in the notebook.
+- Opening or reopening a drawer, or calling a customer, clears the filter.
+- A filter's first value is that of the customer's request, or else of the first thing in the
+  selected drawer, if that has been opened.
+- The notebook has no keys for scrolling: it follows the selected drawer.
+- When the day is over, the cabinets and drawers are labeled with the system.
+- In a window that's too small, only q works until it's made larger.
+- Nothing is saved, and q quits at once.
