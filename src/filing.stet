@@ -1,5 +1,4 @@
 // The carpenter's hidden system, which gives every possible thing one drawer.
-import arrays
 import random { Rng }
 import ./items { Feature, Item, Value, feature_count, value_count }
 
@@ -26,6 +25,8 @@ pub const all_drawers: List<Drawer> =
 
 // The order in which he lays out one feature's values.
 pub type Order = [Value; side] where every value in 0..value_count { it.has(value) }
+
+const ascending: Order = [0, 1, 2, 3, 4]
 
 pub data System {
   cabinets_by: Feature,
@@ -76,13 +77,14 @@ pub fn invent(edit rng: Rng) -> System {
 
   var drawers_by = [features[1], features[1], features[2], features[2], features[3]]
   rng.shuffle(edit drawers_by)
-  orders = arrays.map(Feature.all, feature => invent_order(edit rng, feature))
+  var orders: [Order; feature_count] = [ascending; feature_count]
+  for feature in Feature.all { orders[Int(feature)] = invent_order(edit rng, feature) }
   System { cabinets_by: features[0], drawers_by, orders }
 }
 
 // A graded feature runs up or down, and any other follows his whim.
 fn invent_order(edit rng: Rng, feature: Feature) -> Order {
-  var order: [Value; side] = [0, 1, 2, 3, 4]
+  var order: [Value; side] = ascending
   if not feature.is_graded { rng.shuffle(edit order) } else if rng.chance(0.5) { order.reverse() }
 
   // allow(slow-guard): it checks five numbers, once a game.
