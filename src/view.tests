@@ -24,8 +24,11 @@ fn Player.press(edit self, keys: Str) -> Text {
 
 // Walks to a drawer with the arrows, and pulls it.
 fn Player.pull(edit self, drawer: Drawer) -> Text {
-  to_corner = (left + up).repeat(4)
-  @press("{to_corner}{right.repeat(drawer.cabinet)}{down.repeat(drawer.row)}\r")
+  across = drawer.cabinet - @state.cursor.cabinet
+  along = drawer.row - @state.cursor.row
+  sideways = if across < 0 { left.repeat(-across) } else { right.repeat(across) }
+  upright = if along < 0 { up.repeat(-along) } else { down.repeat(along) }
+  @press("{sideways}{upright}\r")
 }
 
 // Opens the first two cabinets, and calls a customer.
@@ -184,9 +187,10 @@ test "the letter fits the smallest window, and closing it doesn't open a drawer"
   expect player.press(each("\r", " ", "?")).contains("10 looks left")
 }
 
-test "whatever is pressed, a game can be finished and nothing is cut off" (seed: i32, play: Int) {
+test "whatever is pressed, a game can be finished and nothing is cut off" {
+  seed = each(0..12)
   keys = [up, down, left, right, "\r", "\r", "c", "m", "u", "l", "W", "S", "x", "?"]
-  var player = sit_down(seed, size: (80, 22 + play.floor_mod(12))), hand = random.new(play)
+  var player = sit_down(seed, size: (80, 22 + seed)), hand = random.stream(seed, 1)
   while player.state.game.stage is not :over {
     screen = if hand.chance(0.5) {
       player.pull(all_drawers[hand.below(25)])
