@@ -22,6 +22,17 @@ pub fn App.new(workshop_number: Int) -> App {
   App { workshop_number, game: Game.new(workshop_number) }
 }
 
+// Starts a new game, if this one is over.
+pub fn App.start_again(edit self, workshop_number: Int) {
+  claim if old @game.stage is :over {
+    @workshop_number == workshop_number and identical(@game, Game.new(workshop_number))
+  } else {
+    identical(self, old self)
+  }
+
+  if @game.stage is :over { self = App.new(workshop_number) }
+}
+
 // The cursor stops at the edges.
 pub fn App.move(edit self, right: i8, down: i8) {
   cabinet = Slot.of(@cursor.cabinet + right) else return

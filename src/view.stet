@@ -62,7 +62,7 @@ fn handle_keys(edit state: App) {
   if ui.is_pressed(:down) { state.move(0, 1) }
   if ui.is_pressed(:enter) or ui.is_pressed(:char(' ')) { state.pull() }
   if ui.is_pressed(:char('c')) { state.move_on() }
-  if state.game.stage is :over and ui.is_pressed(:char('n')) { state = App.new(random_workshop()) }
+  if ui.is_pressed(:char('n')) { state.start_again(random_workshop()) }
   if ui.is_pressed(:char('?')) { state.is_reading_letter = true }
   if ui.is_pressed(:char('x')) { state.clear_filter() }
   for feature in Feature.all {
