@@ -31,3 +31,35 @@ test "games have different systems, and any feature can sort the cabinets" {
   expect systems.all(system => systems.count(other => other == system) == 1)
   expect Set.of(systems.map(system => system.cabinets_by)).size == 5
 }
+
+// Another system that he could have invented, which has the same rules for the drawers in `kept`.
+pub fn rival_of(system: System, kept: [Drawer], edit rng: Rng) -> System {
+  var rival = copy system
+  for _ in 0..50 {
+    fresh = invent(edit rng)
+    var changed = copy rival
+    match rng.below(3) {
+      0 => changed = fresh
+      1 => {
+        feature = rng.below(feature_count)
+        changed.orders[feature] = fresh.orders[feature]
+      }
+      else => {
+        var drawers_by = rival.drawers_by
+        drawers_by.swap(rng.below(side), rng.below(side))
+        changed = System { ..rival, drawers_by }
+      }
+    }
+
+    if kept.all(drawer => changed.rule(drawer) == system.rule(drawer)) { rival = changed }
+  }
+
+  rival
+}
+
+fn System.rule(self, drawer: Drawer) -> ((Feature, Value), (Feature, Value)) {
+  (
+    (@cabinets_by, @cabinet_value(drawer.cabinet)),
+    (@drawers_by[drawer.cabinet], @drawer_value(drawer)),
+  )
+}

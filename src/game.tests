@@ -15,6 +15,9 @@ fn Game.wanted(self) -> Item {
 
 fn Game.right_drawer(self) -> Drawer { @workshop.system.place(@wanted()) }
 
+// Lets the tests of other modules cheat.
+pub fn right_drawer_in(game: Game) -> Drawer { game.right_drawer() }
+
 test "there are ten looks, and reopening doesn't use one" {
   var game = Game.new(1)
   for drawer in all_drawers[..10] {
@@ -80,4 +83,12 @@ test "however the drawers are pulled, requests are unseen and the day ends" (see
   }
 
   expect game.finds == 6 or game.opened.size == 25
+}
+
+// A game that has gone the same way so far, in which whatever the player hasn't seen is made anew.
+pub fn twin_of(game: Game, edit rng: Rng) -> Game {
+  system = game.revealed_system() else filing.rival_of(game.workshop.system, game.opened, edit rng)
+  wanted: Item? = if game.stage is :searching(item) { item } else { none }
+  restocked = workshop.restocked(game.workshop, system, game.opened, wanted, edit rng)
+  Game { ..game, workshop: restocked, rng: random.new(rng.next()) }
 }

@@ -3,27 +3,29 @@ import random
 import ./filing { Drawer, all_drawers }
 import ./items { Item }
 import ./notebook
-import ./workshop { Workshop }
 
-const up = "\x1b[A"
-const down = "\x1b[B"
-const right = "\x1b[C"
-const left = "\x1b[D"
+pub const up = "\x1b[A"
+pub const down = "\x1b[B"
+pub const right = "\x1b[C"
+pub const left = "\x1b[D"
 
-type Player { state: App, session: ui.Session }
+pub type Player { pub state: App, session: ui.Session }
 
-fn sit_down(workshop_number: Int = 1, size: (Int, Int) = (80, 24)) -> Player {
+pub fn sit_down(workshop_number: Int = 1, size: (Int, Int) = (80, 24)) -> Player {
   Player { state: App.new(workshop_number), session: ui.Session.new(size) }
 }
 
-// Returns the text on the screen after these keys are typed.
-fn Player.press(edit self, keys: Str) -> Text {
+// Returns the screen, with its colors, after these keys are typed.
+pub fn Player.screen_after(edit self, keys: Str) -> tui.Frame {
   @session.send_keys(keys)
-  @session.render((edit provider) => with ui.View = edit provider { show(edit @state) }).text()
+  @session.render((edit provider) => with ui.View = edit provider { show(edit @state) })
 }
 
+// Returns the text on the screen after these keys are typed.
+pub fn Player.press(edit self, keys: Str) -> Text { @screen_after(keys).text() }
+
 // Walks to a drawer with the arrows, and pulls it.
-fn Player.pull(edit self, drawer: Drawer) -> Text {
+pub fn Player.pull(edit self, drawer: Drawer) -> Text {
   across = drawer.cabinet - @state.cursor.cabinet
   along = drawer.row - @state.cursor.row
   sideways = if across < 0 { left.repeat(-across) } else { right.repeat(across) }
@@ -42,11 +44,7 @@ fn Player.wanted(self) -> Item {
   item
 }
 
-// This cheats, by building the same workshop again.
-fn Player.right_drawer(self) -> Drawer {
-  var rng = random.new(@state.workshop_number)
-  Workshop.new(edit rng).system.place(@wanted())
-}
+pub fn Player.right_drawer(self) -> Drawer { game.right_drawer_in(@state.game) }
 
 test "a game begins with 25 shut drawers" {
   var player = sit_down()

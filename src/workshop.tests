@@ -26,3 +26,24 @@ test "no two things in a workshop are alike" (seed: Int) {
   everything = filing.all_drawers.flat_map(drawer => copy workshop.contents(drawer))
   expect everything.size >= 100 and Set.of(everything).size == everything.size
 }
+
+// A workshop with this system, which has the same things in the drawers in `kept` and new ones in
+// the rest. One of the new ones is `wanted`.
+pub fn restocked(
+  workshop: Workshop,
+  system: System,
+  kept: [Drawer],
+  wanted: Item?,
+  edit rng: Rng,
+) -> Workshop {
+  var cabinets = copy workshop.cabinets
+  for drawer in filing.all_drawers.filter(each => not kept.has(each)) {
+    edit contents = cabinets[drawer.cabinet][drawer.row]
+    contents = stock(edit rng, system, drawer)
+    if wanted is some(item) and system.place(item) == drawer {
+      while not contents.has(item) { contents = stock(edit rng, system, drawer) }
+    }
+  }
+
+  Workshop { system, cabinets }
+}

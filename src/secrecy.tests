@@ -1,0 +1,62 @@
+// The screen gives nothing away. At each step of a game it's compared, colors and all, with that of
+// a twin: a game with another number, in which everything that hasn't been seen is made anew.
+import random { Rng }
+import extra/tui { Frame, Run }
+import ./app
+import ./filing { all_drawers }
+import ./view { Player, down, left, right, sit_down, up }
+
+// The number also picks the first of the 11 customers, so a twin's differs by a multiple of 11.
+const number_gap = 1100
+
+const keys_that_open_nothing = [up, down, left, right, "m", "u", "l", "w", "s", "M", "W", "x"]
+
+fn without_number(screen: Frame, number: Int) -> List<List<Run>> {
+  screen.runs().map(line => {
+    line.map(run => Run { ..run, text: run.text.replace("No. {number}", "No.") })
+  })
+}
+
+// Returns whether the request is in another drawer in the twin.
+fn expect_same_as_twin(edit player: Player, size: (Int, Int), edit rng: Rng) -> Bool {
+  number = player.state.workshop_number
+  var twin = sit_down(size: size)
+  twin.state = app.twin_of(player.state, number + number_gap, edit rng)
+  key = keys_that_open_nothing[rng.below(keys_that_open_nothing.size)]
+  for keys in ["", key] {
+    expect without_number(player.screen_after(keys), number)
+      == without_number(twin.screen_after(keys), number + number_gap)
+  }
+
+  player.state.game.stage is :searching(_) and player.right_drawer() != twin.right_drawer()
+}
+
+// Plays a whole game, and returns how often the request was in another drawer in the twin.
+fn expect_secret_game(seed: Int) -> Int {
+  size = if seed % 2 == 0 { (80, 24) } else { (100, 40) }
+  var player = sit_down(1000 + seed, size), rng = random.stream(seed, 1), moved_requests = 0
+
+  // Looks that are side by side leave the most unknown. The eleventh is refused.
+  for drawer in all_drawers[seed..seed + 11] {
+    _ = expect_same_as_twin(edit player, size, edit rng)
+    _ = player.pull(drawer)
+  }
+
+  loop {
+    if expect_same_as_twin(edit player, size, edit rng) { moved_requests += 1 }
+    match player.state.game.stage {
+      :browsing | :served(_) => _ = player.press("c")
+      :searching(_) if rng.chance(0.5) => _ = player.pull(all_drawers[rng.below(25)])
+      :searching(_) => _ = player.pull(player.right_drawer())
+      :over => return moved_requests
+    }
+  }
+}
+
+test "the screen depends only on what the player has seen" {
+  var moved_requests = 0
+  for seed in 0..15 { moved_requests += expect_secret_game(seed) }
+
+  // Otherwise a screen that pointed to the right drawer would look the same in both.
+  expect moved_requests >= 10
+}
