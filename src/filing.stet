@@ -23,6 +23,10 @@ const drawer_count = side * side
 pub const all_drawers: List<Drawer> =
   List.filled_by(drawer_count, index => Drawer { cabinet: index / side, row: index % side })
 
+pub proof fn no_drawer_is_left_out() {
+  claim every drawer: Drawer { all_drawers.has(drawer) }
+}
+
 // The order in which he lays out one feature's values.
 pub type Order = [Value; side] where every value in 0..value_count { it.has(value) }
 

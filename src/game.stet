@@ -65,6 +65,11 @@ pub fn Game.seen_in(self, drawer: Drawer) -> [Item]? {
   if @opened.has(drawer) { @workshop.contents(drawer) } else { none }
 }
 
+// The drawer has been opened, and the thing is in it.
+pub spec fn Game.has_seen(self, item: Item, drawer: Drawer) -> Bool {
+  @opened.has(drawer) and @workshop.contents(drawer).has(item)
+}
+
 // The system, once there's nothing left to spoil.
 pub fn Game.revealed_system(self) -> System? {
   claim result == if @stage is :over { some(@workshop.system) } else { none }

@@ -10,9 +10,22 @@ pub data Filter { values: [Value?; feature_count] = [none; feature_count] }
 
 pub fn Filter.value(self, feature: Feature) -> Value? { @values[Int(feature)] }
 
-pub fn Filter.is_set(self) -> Bool { @values.any(value => value is not none) }
+pub fn Filter.is_set(self) -> Bool {
+  claim result == any index in 0..feature_count { @values[index] is not none }
+
+  @values.any(value => value is not none)
+}
+
+// The item has every value that's been chosen.
+pub spec fn Filter.is_met_by(self, item: Item) -> Bool {
+  every index in 0..feature_count {
+    if @values[index] is some(value) { item.values[index] == value }
+  }
+}
 
 pub fn Filter.accepts(self, item: Item) -> Bool {
+  claim result == @is_met_by(item)
+
   Feature.all.all(feature => @value(feature) is none or @value(feature) == item.value(feature))
 }
 
@@ -28,12 +41,32 @@ pub fn Filter.turn(edit self, feature: Feature, step: i8, first: Value = 0) {
   @values[Int(feature)] = if next == 0 { none } else { (first + next - 1) % value_count }
 }
 
+spec fn belongs(entry: Entry, game: Game, filter: Filter) -> Bool {
+  game.has_seen(entry.item, entry.drawer) and filter.is_met_by(entry.item)
+}
+
 // What has been seen and passes the filter, in the order of the drawers.
 pub fn entries(game: Game, filter: Filter = Filter {}) -> List<Entry> {
+  claim every entry: Entry { result.has(entry) == belongs(entry, game, filter) }
+
   var found = List<Entry>()
-  for drawer in filing.all_drawers {
+  for done, drawer in filing.all_drawers {
+    invariant every entry: Entry {
+      found.has(entry)
+        == (filing.all_drawers[..done].has(entry.drawer) and belongs(entry, game, filter))
+    }
+
     contents = game.seen_in(drawer) else continue
-    for item in contents {
+    spec earlier = found
+    for index, item in contents {
+      invariant every entry: Entry {
+        found.has(entry)
+          == (earlier.has(entry)
+            or (entry.drawer == drawer
+              and contents[..index].has(entry.item)
+              and filter.is_met_by(entry.item)))
+      }
+
       if filter.accepts(item) { found.push(Entry { drawer, item }) }
     }
   }
