@@ -71,6 +71,25 @@ fn draw_drawer(
 // A shut drawer shows its handle, and an opened one a mark for each thing in it. A drawer lights
 // up when everything in it passes the filter.
 fn face(state: App, drawer: Drawer) -> (Text, Style) {
+  // Until the game is over, every shut drawer looks the same.
+  claim if state.game.stage is not :over and not state.game.opened.has(drawer) {
+    result.0 == "╺━╸" and result.1 == shut_face
+  }
+
+  // A drawer is fully lit if all its things match, and partly lit if only some do.
+  claim if state.game.stage is not :over and state.game.seen_in(drawer) is some(contents) {
+    result.1
+      == if not state.filter.is_set() {
+        open_face
+      } else if every item in contents { state.filter.is_met_by(item) } {
+        matching_face
+      } else if any item in contents { state.filter.is_met_by(item) } {
+        partly_matching_face
+      } else {
+        open_face
+      }
+  }
+
   if state.game.revealed_system() is some(system) {
     label = system.drawers_by[drawer.cabinet].label(system.drawer_value(drawer))
     return (label, if state.game.opened.has(drawer) { open_face } else { shut_face })

@@ -93,6 +93,43 @@ test "each feature has a key that filters the notebook and marks the drawers" {
   expect player.state.filter.value(feature) == 3
 }
 
+// The text and style of `width` cells, from this column and row, which have to be of one style.
+pub fn read_cells(screen: tui.Frame, column: Int, row: Int, width: Int) -> (Text, Style) {
+  cells = screen.runs()[row].flat_map(run => run.text.char_list().map(char => (char, run.style)))
+  chosen = cells[column..column + width]
+  expect chosen.all(cell => cell.1 == chosen[0].1)
+  (chosen.map(cell => "{cell.0}").join("").trim(), chosen[0].1)
+}
+
+// The front of a drawer, in a window of 80 columns. One of 32 rows or more has rails.
+pub fn read_face(screen: tui.Frame, drawer: Drawer) -> (Text, Style) {
+  spacing = if screen.rows >= 32 { 2 } else { 1 }
+  read_cells(screen, 5 + 15 * drawer.cabinet, 2 + spacing * drawer.row, 11)
+}
+
+test "a drawer is green if all its things match, and has yellow marks if only some do" {
+  (key, feature) =
+    each(("m", Feature.material), ("u", :purpose), ("l", :length), ("w", :wear), ("s", :source))
+  var player = sit_down(size: (80, each(24, 32)))
+  for drawer in all_drawers[8..18] { _ = player.pull(drawer) }
+  for _ in 0..5 {
+    screen = player.screen_after(key)
+    value = player.state.filter.value(feature)
+    for drawer in all_drawers {
+      (text, style) = read_face(screen, drawer)
+      contents = player.state.game.seen_in(drawer) else {
+        expect text == "╺━╸" and style.background == :numbered(94)
+        continue
+      }
+
+      marks = contents.map(item => if item.value(feature) == value { "●" } else { "·" })
+      expect text == marks.join(" ")
+      expect (style.background == :numbered(28)) == not marks.has("·")
+      expect (style.color == :numbered(220)) == (marks.has("●") and marks.has("·"))
+    }
+  }
+}
+
 test "on an opened drawer, one press filters by what's in it" {
   var player = sit_down()
   screen = player.press("\rmulws")
