@@ -3,6 +3,7 @@ import extra/term_ui as ui
 import extra/tui { Frame, Style }
 import ./app { App }
 import ./filing { Drawer, Slot, side }
+import ./items { Item }
 
 const face_width = 11
 const cabinet_spacing = face_width + 4
@@ -37,6 +38,14 @@ pub fn show(state: App, has_rails: Bool) {
 
 // What's written on a cabinet's top and base. The labels only go on when the game is over.
 fn plates(state: App, cabinet: Slot) -> (Text, Text) {
+  claim if state.game.revealed_system() is some(system) {
+    result.1 == "by {system.drawers_by[cabinet].title.lower_ascii()}" and every item: Item {
+      if system.place(item).cabinet == cabinet { result.0 == " {item.label(system.cabinets_by)} " }
+    }
+  } else {
+    result.0 == " {filing.cabinet_name(cabinet)} " and result.1 == ""
+  }
+
   name = filing.cabinet_name(cabinet)
   system = state.game.revealed_system() else return (" {name} ", "")
   label = system.cabinets_by.label(system.cabinet_value(cabinet))
@@ -74,6 +83,13 @@ fn face(state: App, drawer: Drawer) -> (Text, Style) {
   // Until the game is over, every shut drawer looks the same.
   claim if state.game.stage is not :over and not state.game.opened.has(drawer) {
     result.0 == "╺━╸" and result.1 == shut_face
+  }
+
+  // Then its label is true of anything that belongs in it.
+  claim if state.game.revealed_system() is some(system) {
+    every item: Item {
+      if system.puts(item, drawer) { result.0 == item.label(system.drawers_by[drawer.cabinet]) }
+    }
   }
 
   // A drawer is fully lit if all its things match, and partly lit if only some do.

@@ -15,7 +15,9 @@ fn Game.wanted(self) -> Item {
 
 fn Game.right_drawer(self) -> Drawer { @workshop.system.place(@wanted()) }
 
-// Lets the tests of other modules cheat.
+// These let the tests of other modules cheat.
+pub fn peek(game: Game, drawer: Drawer) -> [Item] { game.workshop.contents(drawer) }
+
 pub fn right_drawer_in(game: Game) -> Drawer { game.right_drawer() }
 
 test "there are ten looks, and reopening doesn't use one" {

@@ -188,18 +188,29 @@ fn Player.serve_everyone(edit self) -> Text {
   @press("")
 }
 
-test "at the end, the labels on the cabinets describe what's in them" {
-  var player = sit_down(each(1, 2, 3))
-  _ = player.open_shop()
-  screen = player.serve_everyone()
-  expect screen.contains("You scored 18 out of 18") and screen.contains("The shop is yours")
+// The word that's written on a cabinet's top or base.
+fn read_plate(screen: tui.Frame, cabinet: Int, row: Int) -> Text {
+  read_cells(screen, 5 + 15 * cabinet, row, 11).0.replace("━", "").trim()
+}
 
-  lines = screen.lines().map(line => line.char_list())
-  for entry in notebook.entries(player.state.game) {
-    start = 5 + 15 * entry.drawer.cabinet
-    for row in [1, 2 + entry.drawer.row] {
-      label = lines[row][start..start + 11].map(char => "{char}").join("")
-      expect Feature.all.any(feature => label.contains(entry.item.label(feature)))
+test "at the end, the labels alone lead to everything in the workshop" {
+  has_rails = each(false, true)
+  var player = sit_down(each(1..=6), size: (80, if has_rails { 32 } else { 24 }))
+  _ = player.open_shop()
+  text = player.serve_everyone()
+  expect text.contains("You scored 18 out of 18") and text.contains("The shop is yours")
+
+  screen = player.screen_after("")
+  tops = List.filled_by(5, cabinet => read_plate(screen, cabinet, 1))
+  [outer] = Feature.all.filter(feature => tops.all(top => feature.labels.has(top)))
+    else panic("the tops don't name one feature")
+  for drawer in all_drawers {
+    base = read_plate(screen, drawer.cabinet, if has_rails { 11 } else { 7 })
+    inner = Feature.all.first_where(feature => base == "by {feature.title.lower_ascii()}")
+      else panic("the base doesn't name a feature")
+    for item in game.peek(player.state.game, drawer) {
+      expect tops[drawer.cabinet] == item.label(outer)
+      expect read_face(screen, drawer).0 == item.label(inner)
     }
   }
 }
