@@ -87,6 +87,9 @@ test "however the drawers are pulled, requests are unseen and the day ends" (see
   expect game.finds == 6 or game.opened.size == 25
 }
 
+// The same game, in which chance will go another way from here on.
+pub fn with_other_luck(game: Game, seed: Int) -> Game { Game { ..game, rng: random.new(seed) } }
+
 // A game that has gone the same way so far, in which whatever the player hasn't seen is made anew.
 pub fn twin_of(game: Game, edit rng: Rng) -> Game {
   system = game.revealed_system() else filing.rival_of(game.workshop.system, game.opened, edit rng)

@@ -225,6 +225,20 @@ test "n starts a new game, but only once this one is over" {
   expect player.state.workshop_number > 0
 }
 
+test "each new game is in another workshop" {
+  var player = sit_down()
+  _ = player.open_shop()
+  _ = player.serve_everyone()
+  finished = copy player.state
+  numbers = List.filled_by(5, _ => {
+    player.state = finished
+    _ = player.press("n")
+    player.state.workshop_number
+  })
+
+  expect Set.of(numbers).size == 5
+}
+
 test "the letter fits the smallest window, and closing it doesn't open a drawer" {
   var player = sit_down(size: (80, 22))
   screen = player.press("?")
