@@ -35,12 +35,17 @@ pub fn App.start_again(edit self, workshop_number: Int) {
 
 // The cursor stops at the edges.
 pub fn App.move(edit self, right: i8, down: i8) {
+  claim identical(self, App { ..old self, cursor: @cursor })
+
   cabinet = Slot.of(@cursor.cabinet + right) else return
   row = Slot.of(@cursor.row + down) else return
   @cursor = Drawer { cabinet, row }
 }
 
 pub fn App.pull(edit self) {
+  // It pulls the selected drawer, once, and does nothing else to the game.
+  claim identical(@game, after_opening(old @game, old @cursor)) and @cursor == old @cursor
+
   outcome = @game.open(@cursor)
   @last_pull = (@cursor, outcome)
 
@@ -49,6 +54,9 @@ pub fn App.pull(edit self) {
 }
 
 pub fn App.move_on(edit self) {
+  // The cursor stays put, so it's no hint of where the request is.
+  claim identical(@game, after_moving_on(old @game)) and @cursor == old @cursor
+
   if not @game.can_move_on() { return }
   @game.move_on()
   @last_pull = none
@@ -56,6 +64,8 @@ pub fn App.move_on(edit self) {
 }
 
 pub fn App.turn_filter(edit self, feature: Feature, step: i8) {
+  claim identical(self, App { ..old self, filter: @filter })
+
   first = if @thing_in_hand() is some(item) { item.value(feature) } else { 0 }
   @filter.turn(feature, step, first)
 }
@@ -68,4 +78,21 @@ fn App.thing_in_hand(self) -> Item? {
   contents[0]
 }
 
-pub fn App.clear_filter(edit self) { @filter = Filter {} }
+pub fn App.clear_filter(edit self) {
+  claim identical(self, App { ..old self, filter: Filter {} })
+
+  @filter = Filter {}
+}
+
+// A claim can't call a method that edits, so the claims above call these.
+fn after_opening(played: Game, drawer: Drawer) -> Game {
+  var after = copy played
+  _ = after.open(drawer)
+  after
+}
+
+fn after_moving_on(played: Game) -> Game {
+  var after = copy played
+  after.move_on()
+  after
+}

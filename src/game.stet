@@ -36,6 +36,11 @@ pub type Game {
   // Each drawer that's open took one of ten looks, or was opened for a customer.
   claim @looks_left <= 10 and @opened.size == 10 - @looks_left + @finds + @wrong_drawers
   claim if @stage is :browsing { @finds == 0 and @wrong_drawers == 0 } else { @looks_left == 0 }
+  // The day is six customers long, and only ends sooner if there's nothing left to find.
+  claim @finds <= if @stage is :searching(_) { 5 } else { 6 }
+  claim if @stage is :over {
+    @finds == 6 or every drawer: Drawer { @opened.has(drawer) }
+  }
   claim if @stage is :searching(wanted) { is_fair_request(@workshop, @opened, wanted) }
 
 // The thing is in none of the opened drawers, but is in another, with three others of its rule.
@@ -49,6 +54,7 @@ spec fn is_fair_request(workshop: Workshop, opened: [Drawer], wanted: Item) -> B
 
 pub fn Game.new(seed: Int) -> Game {
   claim result.stage is :browsing and result.opened.is_empty() and result.looks_left == 10
+  claim result.score() == 0
 
   var rng = random.new(seed)
   workshop = Workshop.new(edit rng)
@@ -100,6 +106,9 @@ pub fn Game.open(edit self, drawer: Drawer) -> Outcome {
     result is not :found and result is not :wrong and @stage == old @stage
   }
 
+  // The tallies, from which the screen tells how the day is going, count just those outcomes.
+  claim @finds == old @finds + if result is :found { 1 } else { 0 }
+  claim @wrong_drawers == old @wrong_drawers + if result is :wrong { 1 } else { 0 }
   claim @score() - old @score() == match result {
     :found => 3
     :wrong => -1
@@ -147,12 +156,12 @@ pub fn Game.has_more_customers(self) -> Bool {
 
 // Calls the next customer, or ends the day if there are no more.
 pub fn Game.move_on(edit self) {
-  claim @score() == old @score() and @opened == old @opened
+  claim @score() == old @score() and @opened == old @opened and @finds == old @finds
 
   // No request changes and no look is forfeited. Six customers come, while any drawer is shut.
   claim if old @stage is :searching(_) | :over or old @looks_left > 0 {
     @stage == old @stage
-  } else if @finds < 6 and (any drawer in filing.all_drawers { not @opened.has(drawer) }) {
+  } else if @finds < 6 and (any drawer: Drawer { not @opened.has(drawer) }) {
     @stage is :searching(_)
   } else {
     @stage is :over
