@@ -69,9 +69,29 @@ fn System.slot(self, item: Item, feature: Feature) -> Slot {
   @orders[Int(feature)].find(item.value(feature)) else panic("an order has every value")
 }
 
+// What makes a system small enough to learn: three features sort the drawers, none of them in more
+// than two cabinets, and at least one is graded. A graded feature runs up or down.
+pub spec fn System.is_learnable(self) -> Bool {
+  (every feature: Feature { @drawers_by.count(by => by == feature) <= 2 })
+    and Feature.all.count(feature => @drawers_by.has(feature)) == 3
+    and (any by in @drawers_by { by.is_graded })
+    and (every feature: Feature {
+      if feature.is_graded { runs_up_or_down(@orders[Int(feature)]) }
+    })
+}
+
+spec fn runs_up_or_down(order: Order) -> Bool {
+  (every slot in 0..side { order[slot] == slot })
+    or (every slot in 0..side { order[slot] == 4 - slot })
+}
+
 pub fn invent(edit rng: Rng) -> System {
+  claim result.is_learnable()
+
   var features = copy Feature.all
   loop {
+    invariant features.size == 5 and is_permutation(features, Feature.all)
+
     rng.shuffle(edit features)
 
     // Five cabinets share three ways of sorting drawers, and the last feature is a red herring. An
@@ -79,8 +99,20 @@ pub fn invent(edit rng: Rng) -> System {
     if features[1..4].any(feature => feature.is_graded) { break }
   }
 
+  prove every feature: Feature { features.count(by => by == feature) == 1 }
+  prove features[1] != features[2] and features[1] != features[3] and features[2] != features[3]
+  prove features[0] != features[1] and features[0] != features[2] and features[0] != features[3]
   var drawers_by = [features[1], features[1], features[2], features[2], features[3]]
+  prove every feature: Feature { drawers_by.count(by => by == feature) <= 2 }
   rng.shuffle(edit drawers_by)
+  prove every feature: Feature { drawers_by.count(by => by == feature) <= 2 }
+  prove every feature: Feature {
+    drawers_by.has(feature)
+      == (feature == features[1] or feature == features[2] or feature == features[3])
+  }
+
+  prove Feature.all.count(feature => drawers_by.has(feature)) == 3
+  prove any by in drawers_by { by.is_graded }
   var orders: [Order; feature_count] = [ascending; feature_count]
   for feature in Feature.all { orders[Int(feature)] = invent_order(edit rng, feature) }
   System { cabinets_by: features[0], drawers_by, orders }
@@ -88,6 +120,8 @@ pub fn invent(edit rng: Rng) -> System {
 
 // A graded feature runs up or down, and any other follows his whim.
 fn invent_order(edit rng: Rng, feature: Feature) -> Order {
+  claim if feature.is_graded { runs_up_or_down(result) }
+
   var order: [Value; side] = ascending
   if not feature.is_graded { rng.shuffle(edit order) } else if rng.chance(0.5) { order.reverse() }
 

@@ -8,6 +8,7 @@ const min_contents = 4
 pub const max_contents = 5
 
 pub type Workshop { pub readonly system: System, cabinets: List<List<List<Item>>> }
+  claim @system.is_learnable()
   claim @cabinets.size == side and every cabinet in @cabinets { cabinet.size == side }
   claim every cabinet in 0..side {
     every row in 0..side {
@@ -15,13 +16,24 @@ pub type Workshop { pub readonly system: System, cabinets: List<List<List<Item>>
     }
   }
 
-// The drawer has at least four different things, and they all belong there.
+// The drawer has at least four different things, and they all belong there. They agree in no
+// feature but the two of its rule.
 pub spec fn is_well_stocked(system: System, drawer: Drawer, contents: [Item]) -> Bool {
   contents.size >= 4
     and (every item in contents { system.puts(item, drawer) })
     and (every later in 0..contents.size {
       every earlier in 0..later { contents[earlier] != contents[later] }
     })
+    and (every feature: Feature {
+      is_shared(contents, feature)
+        == (feature == system.cabinets_by or feature == system.drawers_by[drawer.cabinet])
+    })
+}
+
+pub spec fn is_shared(contents: [Item], feature: Feature) -> Bool {
+  every item in contents {
+    item.values[Int(feature)] == contents[0].values[Int(feature)]
+  }
 }
 
 pub fn Workshop.new(edit rng: Rng) -> Workshop {
