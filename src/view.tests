@@ -60,7 +60,7 @@ test "the arrows choose a drawer, and Enter or Space opens it once" {
 }
 
 test "a small window says so, and takes no key but q" {
-  var player = sit_down(size: (60, 20))
+  var player = sit_down(size: each((60, 20), (79, 22), (80, 21)))
   expect player.press("\rq").contains("needs 80 columns")
   expect player.state.game.opened.is_empty() and player.session.has_quit()
 }
