@@ -118,6 +118,52 @@ fn Model.expect_screen(self, screen: Frame) {
     :served(item) => item_row("Found", item)
     :closed => "Press n for a new workshop, or q to quit."
   }
+
+  @expect_notebook(lines[below_cabinets + 3..screen.rows - 1])
+}
+
+fn Model.expect_notebook(self, lines: [Text]) {
+  var listed = List<(Drawer, Item)>(), seen = 0
+  for drawer in all_drawers.filter(each => @opened.has(each)) {
+    seen += @contents[drawer].size
+    for item in @contents[drawer].filter(each => @matches(each)) { listed.push((drawer, item)) }
+  }
+
+  // The page may start anywhere, if it's as full as it can be and has all of the selected drawer.
+  words = lines[0].words().list()
+  above = if words.find("above") is some(index) {
+    words[index - 1].to_int() else panic("it isn't a number")
+  } else {
+    0
+  }
+
+  page = listed[above..above + min(lines.size - 3, listed.size)]
+  expect listed.all(entry => entry.0 != @cursor or page.has(entry))
+
+  below = listed.size - above - page.size
+  matching = if @filter.is_empty() { "" } else { "{listed.size} of " }
+  expect lines[0].starts_with("── Notebook: {matching}{seen} things seen ")
+  expect if below > 0 { lines[0].contains(" {below} below ") } else { not words.has("below") }
+  expect lines[1] == table_row("", "", ["Material", "Use", "Length", "Wear", "Source"])
+  expect lines[2] == table_row("", "Filter:", Feature.all.map(feature => {
+    if @filter.get(feature) is some(value) { "{feature.label(value)}" } else { "any" }
+  }))
+
+  for index, (drawer, item) in page {
+    place = if index == 0 or page[index - 1].0 != drawer {
+      "{if drawer == @cursor { "▶" } else { " " }} {Char(u8('A' + drawer.cabinet))}{drawer.row + 1}"
+    } else if index == page.size - 1 or page[index + 1].0 != drawer {
+      "   └"
+    } else {
+      "   │"
+    }
+
+    expect lines[3 + index] == item_row(place, item)
+  }
+
+  rest = lines[3 + page.size..].join("").trim()
+  is_nothing_found = listed.is_empty() and not @filter.is_empty()
+  expect if is_nothing_found { rest.starts_with("Nothing you've seen matches") } else { rest == "" }
 }
 
 fn Model.expect_cabinets(self, screen: Frame) {

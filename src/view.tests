@@ -76,6 +76,23 @@ test "an opened drawer's things are listed with all their features" {
   }
 }
 
+test "in the notebook, two values of a feature have the same color only if they're the same" {
+  var player = sit_down(size: (80, 70))
+  for drawer in all_drawers[5..15] { _ = player.pull(drawer) }
+  screen = player.screen_after("")
+  seen = notebook.entries(player.state.game)
+  for index, feature in Feature.all {
+    colors =
+      List.filled_by(seen.size, row => read_cells(screen, 22 + 11 * index, 18 + row, 1).1.color)
+    for one in 0..seen.size {
+      for other in 0..one {
+        is_same_value = seen[one].item.value(feature) == seen[other].item.value(feature)
+        expect (colors[one] == colors[other]) == is_same_value
+      }
+    }
+  }
+}
+
 test "each feature has a key that filters the notebook and marks the drawers" {
   (key, feature) =
     each(("m", Feature.material), ("u", :purpose), ("l", :length), ("w", :wear), ("s", :source))
