@@ -18,6 +18,8 @@ type Model {
   filter: Map<Feature, Value> = Map(),
   finds: Int = 0,
   mistakes: Int = 0,
+  // What the game should say about the last drawer that was pulled.
+  news: Text = "Nothing is labeled",
 }
 
 const filter_keys = ["m", "u", "l", "w", "s"]
@@ -36,16 +38,24 @@ fn Model.press(edit self, key: Str, request: Item?) {
   }
 }
 
+fn name_of(drawer: Drawer) -> Text { "{Char(u8('A' + drawer.cabinet))}{drawer.row + 1}" }
+
 fn Model.pull(edit self) {
-  if not @opened.has(@cursor) {
-    match @phase {
-      :looking if @opened.size < 10 => {}
-      :waiting(item) if @contents[@cursor].has(item) => {
-        @phase = :served(item)
-        @finds += 1
-      }
-      :waiting(_) => @mistakes += 1
-      else => return
+  name = name_of(@cursor)
+  match @phase {
+    _ if @opened.has(@cursor) => @news = "You look through {name} again, which is free."
+    :looking if @opened.size < 10 => @news = "You open {name}."
+    :waiting(item) if @contents[@cursor].has(item) => {
+      @phase = :served(item)
+      @finds += 1
+    }
+    :waiting(_) => {
+      @news = "It isn't in {name}, and that costs a point."
+      @mistakes += 1
+    }
+    else => {
+      @news = "You have no looks left, so {name} stays shut."
+      return
     }
   }
 
@@ -65,6 +75,7 @@ fn Model.call_customer(edit self, request: Item?) {
   expect all_drawers.any(drawer => @contents[drawer].has(item))
   expect all_drawers.all(drawer => not (@opened.has(drawer) and @contents[drawer].has(item)))
   @phase = :waiting(item)
+  @news = "Which drawer is it in?"
 }
 
 fn Model.turn(edit self, feature: Feature, is_forward: Bool) {
@@ -119,7 +130,29 @@ fn Model.expect_screen(self, screen: Frame) {
     :closed => "Press n for a new workshop, or q to quit."
   }
 
+  @expect_story(lines[below_cabinets], lines[below_cabinets + 1])
   @expect_notebook(lines[below_cabinets + 3..screen.rows - 1])
+}
+
+fn Model.expect_story(self, event: Str, advice: Str) {
+  match @phase {
+    :looking =>
+      expect event.starts_with(@news) and advice.contains("press c") == (@opened.size == 10)
+    :waiting(_) => expect event.contains(" comes in.") and advice.starts_with(@news)
+    :served(item) => {
+      expect event.ends_with(" is glad of the {item.name()}. You earn 3 points.")
+      expect advice.starts_with(
+        if @finds == 6 {
+          "That was the last customer."
+        } else if @opened.size == 25 {
+          "Every drawer is open"
+        } else {
+          "Press c to call the next customer."
+        }
+      )
+    }
+    :closed => expect event.starts_with("You scored {@score()} out of 18, with {@mistakes} wrong")
+  }
 }
 
 fn Model.expect_notebook(self, lines: [Text]) {
@@ -151,7 +184,7 @@ fn Model.expect_notebook(self, lines: [Text]) {
 
   for index, (drawer, item) in page {
     place = if index == 0 or page[index - 1].0 != drawer {
-      "{if drawer == @cursor { "▶" } else { " " }} {Char(u8('A' + drawer.cabinet))}{drawer.row + 1}"
+      "{if drawer == @cursor { "▶" } else { " " }} {name_of(drawer)}"
     } else if index == page.size - 1 or page[index + 1].0 != drawer {
       "   └"
     } else {

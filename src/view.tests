@@ -264,6 +264,16 @@ test "the letter fits the smallest window, and closing it doesn't open a drawer"
   expect player.press(each("\r", " ", "?")).contains("10 looks left")
 }
 
+test "the letter gives the real rules, and no key plays while it's open" {
+  var player = sit_down()
+  words = player.press("?{right}mc").replace("│", " ").words().list().join(" ")
+  expect words.contains("open 10 drawers") and words.contains("6 customers")
+  expect words.contains("A find earns 3 points, and a wrong drawer costs 1. Reopening is free.")
+
+  var untouched = sit_down()
+  expect player.press("\r") == untouched.press("")
+}
+
 test "whatever is pressed, a game can be finished and nothing is cut off" {
   seed = each(0..12)
   keys = [up, down, left, right, "\r", "\r", "c", "m", "u", "l", "W", "S", "x", "?"]
@@ -279,8 +289,16 @@ test "whatever is pressed, a game can be finished and nothing is cut off" {
   }
 }
 
-test "every verdict fits on the screen" {
-  mistakes = each(0, 1, 3, 8)
+test "the verdict follows the score, and fits on the screen" {
+  (mistakes, verdict) = each(
+    (0, "The shop is yours"),
+    (1, "journeyman"),
+    (2, "journeyman"),
+    (3, "mind the drawers"),
+    (6, "mind the drawers"),
+    (7, "rummaging"),
+    (8, "rummaging"),
+  )
   var player = sit_down()
   _ = player.open_shop()
   home = player.right_drawer()
@@ -290,4 +308,18 @@ test "every verdict fits on the screen" {
 
   screen = player.serve_everyone()
   expect screen.contains("You scored {18 - mistakes} out of 18") and not screen.contains("…")
+  expect screen.contains(verdict)
+}
+
+test "six different customers come, and each is the one who's served" {
+  var player = sit_down(each(1, 9, Int.min_value(), Int.max_value())), visitors = Set<Text>()
+  var screen = player.open_shop()
+  for _ in 0..6 {
+    visitor = screen.lines()[8].cut_text(" comes in").0.trim()
+    visitors.add(visitor)
+    expect player.pull(player.right_drawer()).contains("Found it! {visitor} is glad")
+    screen = player.press("c")
+  }
+
+  expect visitors.size == 6
 }
