@@ -52,7 +52,7 @@ fn plates(state: App, cabinet: Slot) -> (Text, Text) {
   (" {label} ", "by {system.drawers_by[cabinet].title.lower_ascii()}")
 }
 
-fn draw_carcass(edit frame: Frame, plate: (Text, Text), left: Int, height: Int) {
+fn draw_carcass(edit frame: Frame, plate: (Text, Text), left: Size, height: Size) {
   frame.put(left, 0, "┏{centered(plate.0, "━")}┓", carcass)
   for top in 1..height - 1 { frame.put(left, top, "┠{centered("", "─")}┨", carcass) }
   frame.put(left, height - 1, "┗{centered(plate.1, "━")}┛", carcass)
@@ -62,7 +62,7 @@ fn draw_drawer(
   edit frame: Frame,
   state: App,
   drawer: Drawer,
-  left: Int,
+  left: Size,
   top: Int,
   underline: Bool,
 ) {

@@ -38,6 +38,7 @@ pub type Game {
   claim if @stage is :browsing { @finds == 0 and @wrong_drawers == 0 } else { @looks_left == 0 }
   // The day is six customers long, and only ends sooner if there's nothing left to find.
   claim @finds <= if @stage is :searching(_) { 5 } else { 6 }
+  claim if @stage is :served(_) { @finds >= 1 }
   claim if @stage is :over {
     @finds == 6 or every drawer: Drawer { @opened.has(drawer) }
   }
@@ -84,6 +85,8 @@ pub fn Game.revealed_system(self) -> System? {
 }
 
 pub fn Game.open(edit self, drawer: Drawer) -> Outcome {
+  claim never panics
+
   // Reopening is free, at any time.
   claim (result is :reopened) == (old @opened).has(drawer)
   claim if result is :reopened | :refused {
@@ -156,6 +159,7 @@ pub fn Game.has_more_customers(self) -> Bool {
 
 // Calls the next customer, or ends the day if there are no more.
 pub fn Game.move_on(edit self) {
+  claim never panics
   claim @score() == old @score() and @opened == old @opened and @finds == old @finds
 
   // No request changes and no look is forfeited. Six customers come, while any drawer is shut.

@@ -1,6 +1,8 @@
 // drawers [--workshop N]
 //
 // The Old Carpenter's Drawers, played on the terminal until the player quits.
+must only panic explicitly
+
 import cli
 import io
 import screen_io { ScreenIo }

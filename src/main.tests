@@ -27,6 +27,11 @@ test "--workshop chooses the game" {
   expect main() == 0 and Stdout.out.contains("No. 4821")
 }
 
+test "a workshop that isn't a number is refused before the screen is taken over" {
+  Env.arguments = ["--workshop", "seven"]
+  expect main() == 2 and not Stdout.out.contains("Carpenter")
+}
+
 test "Ctrl-C isn't a success" {
   run_as_written()
   Stdin.after(1s, "\x03")

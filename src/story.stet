@@ -63,6 +63,8 @@ fn searching(state: App) -> [Line; 2] {
 }
 
 fn served(state: App, item_name: Str) -> [Line; 2] {
+  proved require state.game.stage is :served(_)
+
   visitor = customer(state, state.game.finds - 1)
   advice = if state.game.has_more_customers() {
     "Press c to call the next customer."
@@ -97,7 +99,7 @@ table verdict(points_lost: Int) -> Str {
 fn reopening(drawer: Drawer) -> Text { "You look through {drawer.name()} again, which is free." }
 
 // The villagers come in turn, and each workshop begins with a different one.
-fn customer(state: App, earlier_visits: Int) -> Customer {
+fn customer(state: App, earlier_visits: Size) -> Customer {
   count = Customer.all.size
   Customer.all[(state.workshop_number.floor_mod(count) + earlier_visits) % count]
 }
