@@ -51,17 +51,11 @@ pub proof fn those_looks_place_everything(real: Workshop, rival: Workshop, item:
 
   five_looks_show_what_sorts_what(real, rival)
   (system, other) = (real.system, rival.system)
-  prove every drawer: Drawer {
-    if is_worth_a_look(system.drawers_by, drawer) {
-      system.drawer_value(drawer) == other.drawer_value(drawer)
-    }
-  } by {
-    one_look_shows_two_values(real, rival, drawer)
-  }
-
   home = system.place(item)
   one_look_shows_two_values(real, rival, first_look(home.cabinet))
   rows_settle_the_order(system, other, home.cabinet)
+
+  // The thing's drawer has the same rule in the rival, which has only one place for it.
   prove other.puts(item, home)
 }
 
@@ -75,7 +69,6 @@ proof fn one_look_shows_two_values(real: Workshop, rival: Workshop, drawer: Draw
   claim real.system.drawer_value(drawer) == rival.system.drawer_value(drawer)
 
   prove real.system.puts(real.contents(drawer)[0], drawer)
-  prove rival.system.puts(real.contents(drawer)[0], drawer)
 }
 
 // The rows that were looked at, in all the cabinets that share an order, settle the rest of it.
@@ -102,6 +95,7 @@ proof fn rows_settle_the_order(real: System, rival: System, cabinet: Slot) {
       order[0] == rival_order[0]
     }
 
+    // Up and down differ in every row but the middle one.
     prove any row in 0..side { row != 2 and order[row] == rival_order[row] }
   } else {
     first = real.drawers_by.find(feature) else 0
@@ -111,6 +105,7 @@ proof fn rows_settle_the_order(real: System, rival: System, cabinet: Slot) {
       }
     }
 
+    // At most one row is unknown, and it has the value that's left over.
     prove every row in 0..side {
       every later in row + 1..side {
         order[row] == rival_order[row] or order[later] == rival_order[later]
