@@ -18,6 +18,9 @@
 6. I get ten looks, no more and no fewer. I never see inside a drawer that I haven't opened, or see
    the system before the game is over.
 7. Ten well-chosen looks are always enough to find everything on the first try.
+8. Only the system tells me which shut drawer holds a request. Nothing on the screen hints at it, not
+   even a color, and nor does the order in which customers ask.
+9. What I'm shown is true: the notebook, the drawers that light up, and the labels at the end.
 
 ## Other rules that a player would notice
 - A drawer holds four or five different things. They share two features, and never a third.
@@ -27,6 +30,7 @@
 - A customer waits until their thing is found, so the score can go below zero. The thing stays in
   its drawer and in the notebook.
 - Opening or reopening a drawer, or calling a customer, clears the filter.
+- A drawer turns green when all its things pass the filter, and its marks turn yellow when only some do.
 - A filter's first value is that of the customer's request, or else of the first thing in the
   selected drawer, if that has been opened.
 - The notebook has no keys for scrolling: it follows the selected drawer.

@@ -23,21 +23,54 @@ One feature sorts the cabinets, and within each cabinet another sorts the drawer
 by the same feature he keeps the same order, so one cabinet can give away another.
 
 ## What's proved
-These hold for the game's rules, in every workshop and whatever the player does:
+These hold in every workshop, whatever the player does.
+
+**The workshop**
 - The system has exactly one drawer for each thing, and everything is in that drawer.
-- The system never changes during a game, and nothing moves.
+- A drawer holds at least four different things. They share the two features of its rule, and no third.
+- Three features sort the drawers, each in at most two cabinets, and never the one that sorts the
+  cabinets. At least one of them is length or wear, and those run up or down.
+- Ten looks are enough. Five fixed drawers show which features sort what, and so which others to open,
+  five at most. Any two workshops that look the same in those drawers put everything in the same place.
+
+**The game**
+- Opening a drawer or calling a customer never changes the system, moves a thing or crashes.
 - A customer's request is in the workshop, is in no drawer that you've opened, and shares its drawer
   with at least three other things that follow the same rule.
-- The drawer that holds the request earns 3 points, any other new drawer costs 1, and reopening
-  changes nothing.
-- You get exactly ten looks. Then six customers come, unless every drawer has been opened first.
-- The rules give out a drawer's contents only once it's opened, and the system only at the end.
+- The score starts at 0. The drawer that holds the request earns 3 points, any other new drawer costs 1
+  while a customer waits, and reopening changes nothing.
+- You get exactly ten looks. Then exactly six customers come, unless every drawer has been opened first.
+- Asked for a drawer's contents, the rules answer only once it's opened. They give out the system only
+  at the end.
+- Pulling opens the selected drawer and no other. Moving and filtering leave the game alone, and
+  starting again does nothing until it's over.
+
+**What's chosen for the screen**
+- The notebook has just the things that you've seen and that pass the filter.
+- Until the end, all shut drawers get the same face and color. With a filter set, an opened one gets
+  the full light just when all its things match, and the partial light just when only some do.
+- At the end, each label on a cabinet or a drawer is true of everything that belongs there, and each
+  base names the feature that sorts that cabinet's drawers.
+
+No index, sum or range check in the program's own code can fail.
+
+## Where the proofs stop
+- They end where a text and a color have been chosen. Drawing those in the right place, and which key
+  does what, are only tested. The terminal libraries are taken on trust.
+- Making a workshop draws at random until the result is suitable. That it finishes is only tested.
+- The proof about ten looks shows that the evidence is there. That a player can reason from it is tested.
+- They cover today's ways of asking the rules. That nothing else on the screen gives a secret away is
+  tested. Besides, the limits in package.stet stop the screen's code from building a workshop or a game
+  itself, as the workshop's number would let it.
 
 ## What's only tested
-- Ten looks are enough: a simulated player, who sees only the opened drawers, scores 18 out of 18 in
-  hundreds of workshops.
-- A drawer's things share no third feature by chance, and length and wear run up or down.
-- The filter, the keys and everything on the screen, including that it shows what the rules say.
-
-That an invented system is well formed (each order has all five values, and no cabinet's drawers are
-sorted by the cabinets' own feature) is checked as each game starts.
+- The screen, with its colors, depends only on what you've seen. At each step of 15 games it's compared
+  with a twin's, whose number, system and unopened drawers are made anew.
+- The keys, the cursor, the filter, the score, the notebook's order and paging, and what the game says
+  agree with a plain model through whole games, at several window heights. Nothing in them is cut off.
+- The labels at the end, as read off the screen, lead to everything in all 25 drawers.
+- Requests can't be foretold: over thousands of games, each shut drawer is asked for about equally
+  often, whatever came before. The systems are spread evenly too.
+- A simulated player, who sees only the opened drawers, scores 18 out of 18 in hundreds of workshops.
+- A drawer holds at most five things, and things that differ never read the same.
+- Starting, quitting and putting the terminal back.
