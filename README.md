@@ -57,6 +57,7 @@ No index, sum or range check in the program's own code can fail.
 ## Where the proofs stop
 - They end where a text and a color have been chosen. Drawing those in the right place, and which key
   does what, are only tested. The terminal libraries are taken on trust.
+- The claims about labels use the same table of words as the notebook does. That table is only tested.
 - Making a workshop draws at random until the result is suitable. That it finishes is only tested.
 - The proof about ten looks shows that the evidence is there. That a player can reason from it is tested.
 - They cover today's ways of asking the rules. That nothing else on the screen gives a secret away is
