@@ -232,6 +232,20 @@ test "at the end, the labels alone lead to everything in the workshop" {
   }
 }
 
+test "at the end, the filter still lights up an opened drawer" {
+  var player = sit_down()
+  _ = player.open_shop()
+  _ = player.serve_everyone()
+
+  // One press filters by the selected drawer, whose things share two features.
+  lighting_keys = ["m", "u", "l", "w", "s"].count(key => {
+    screen = player.screen_after("x{key}")
+    read_face(screen, player.state.cursor).1.background == :numbered(28)
+  })
+
+  expect lighting_keys == 2
+}
+
 test "n starts a new game, but only once this one is over" {
   var player = sit_down(-1)
   expect player.press("\rn").contains("9 looks left")
