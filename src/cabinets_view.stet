@@ -93,7 +93,7 @@ fn face(state: App, drawer: Drawer) -> (Text, Style) {
   }
 
   // A drawer is fully lit if all its things match, and partly lit if only some do.
-  claim if state.game.stage is not :over and state.game.seen_in(drawer) is some(contents) {
+  claim if state.game.seen_in(drawer) is some(contents) {
     result.1
       == if not state.filter.is_set() {
         open_face

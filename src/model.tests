@@ -212,14 +212,16 @@ fn Model.expect_cabinets(self, screen: Frame) {
 
     is_open = @opened.has(drawer)
     expect (style.background == :numbered(94)) == not is_open
-    if @phase is :closed { continue }  // Another test reads the labels.
 
     marks = @contents[drawer].map(item => {
       if @filter.is_empty() { "▪" } else if @matches(item) { "●" } else { "·" }
     })
 
-    expect text == if is_open { marks.join(" ") } else { "╺━╸" }
     expect (style.background == :numbered(28)) == (is_open and marks.all(mark => mark == "●"))
+    expect (style.color == :numbered(220)) == (is_open and marks.has("●") and marks.has("·"))
+    if @phase is :closed { continue }  // Another test reads the labels.
+
+    expect text == if is_open { marks.join(" ") } else { "╺━╸" }
   }
 }
 
