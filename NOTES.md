@@ -34,6 +34,7 @@
 - A filter's first value is that of the customer's request, or else of the first thing in the
   selected drawer, if that has been opened.
 - The notebook has no keys for scrolling: it follows the selected drawer.
-- When the day is over, the cabinets and drawers are labeled with the system.
+- When the day is over, the cabinets and drawers are labeled with the system. The filter still
+  lights up the drawers that were opened.
 - In a window that's too small, only q works until it's made larger.
 - Nothing is saved, and q quits at once.

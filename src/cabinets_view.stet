@@ -106,18 +106,26 @@ fn face(state: App, drawer: Drawer) -> (Text, Style) {
       }
   }
 
+  (face_text(state, drawer), face_style(state, drawer))
+}
+
+fn face_text(state: App, drawer: Drawer) -> Text {
   if state.game.revealed_system() is some(system) {
-    label = system.drawers_by[drawer.cabinet].label(system.drawer_value(drawer))
-    return (label, if state.game.opened.has(drawer) { open_face } else { shut_face })
+    return system.drawers_by[drawer.cabinet].label(system.drawer_value(drawer))
   }
 
-  contents = state.game.seen_in(drawer) else return ("╺━╸", shut_face)
-  if not state.filter.is_set() { return (contents.map(_ => "▪").join(" "), open_face) }
+  contents = state.game.seen_in(drawer) else return "╺━╸"
+  if not state.filter.is_set() { return contents.map(_ => "▪").join(" ") }
+  contents.map(item => if state.filter.accepts(item) { "●" } else { "·" }).join(" ")
+}
 
-  marks = contents.map(item => if state.filter.accepts(item) { "●" } else { "·" }).join(" ")
+fn face_style(state: App, drawer: Drawer) -> Style {
+  contents = state.game.seen_in(drawer) else return shut_face
+  if not state.filter.is_set() { return open_face }
+
   matches = contents.count(item => state.filter.accepts(item))
-  if matches == contents.size { return (marks, matching_face) }
-  (marks, if matches > 0 { partly_matching_face } else { open_face })
+  if matches == contents.size { return matching_face }
+  if matches > 0 { partly_matching_face } else { open_face }
 }
 
 fn centered(text: Str, fill: Str) -> Text {
