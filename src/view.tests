@@ -76,6 +76,16 @@ test "an opened drawer's things are listed with all their features" {
   }
 }
 
+test "a drawer that's cut by the edge of the notebook's page doesn't look whole" {
+  var player = sit_down(7, size: (80, 22))
+  for drawer in all_drawers[..10] { _ = player.pull(drawer) }
+
+  // Around B1 there's room for just one thing from A5, and two from B2.
+  rows = player.pull(all_drawers[5]).lines()[14..21].map(row => "{row}")
+  expect not rows[6].contains("└")
+  expect rows[0].starts_with(" ↑ A5") and rows[6].starts_with(" ↓  │")
+}
+
 test "in the notebook, two values of a feature have the same color only if they're the same" {
   var player = sit_down(size: (80, 70))
   for drawer in all_drawers[5..15] { _ = player.pull(drawer) }
