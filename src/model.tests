@@ -183,15 +183,22 @@ fn Model.expect_notebook(self, lines: [Text]) {
   }))
 
   for index, (drawer, item) in page {
-    place = if index == 0 or page[index - 1].0 != drawer {
-      "{if drawer == @cursor { "▶" } else { " " }} {name_of(drawer)}"
-    } else if index == page.size - 1 or page[index + 1].0 != drawer {
-      "   └"
+    // A bracket only closes at the drawer's last match, and an arrow points to any off the page.
+    matches = @contents[drawer].filter(each => @matches(each))
+    shown = matches.filter(each => page.has((drawer, each)))
+    marker = if item == shown.first() and item != matches.first() {
+      "↑"
+    } else if item == shown.last() and item != matches.last() {
+      "↓"
+    } else if item == shown.first() and drawer == @cursor {
+      "▶"
     } else {
-      "   │"
+      " "
     }
 
-    expect lines[3 + index] == item_row(place, item)
+    bracket = if item == matches.last() { " └" } else { " │" }
+    place = if item == shown.first() { name_of(drawer) } else { bracket }
+    expect lines[3 + index] == item_row("{marker} {place}", item)
   }
 
   rest = lines[3 + page.size..].join("").trim()
