@@ -33,7 +33,8 @@
 - A drawer turns green when all its things pass the filter, and its marks turn yellow when only some do.
 - A filter's first value is that of the customer's request, or else of the first thing in the
   selected drawer, if that has been opened.
-- The notebook has no keys for scrolling: it follows the selected drawer.
+- The notebook has no keys for scrolling: it follows the selected drawer. Where the page cuts another
+  drawer short, an arrow points to the rest of it.
 - When the day is over, the cabinets and drawers are labeled with the system. The filter still
   lights up the drawers that were opened.
 - In a window that's too small, only q works until it's made larger.

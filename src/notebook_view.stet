@@ -26,7 +26,7 @@ pub fn show(state: App) {
     heading(state, listed.size, above: start, below: listed.size - start - page.size, columns)
     titles()
     filter_row(state)
-    entry_rows(page, state.cursor)
+    entry_rows(listed, start, start + page.size, state.cursor)
     if page.is_empty() and state.filter.is_set() {
       ui.label("Nothing you've seen matches. Press x to clear the filter.", align: :center)
     }
@@ -68,22 +68,29 @@ fn filter_row(state: App) {
   ui.styled_text(runs, wraps: false)
 }
 
-// A drawer is named once, and a bracket joins its things.
-fn entry_rows(page: [Entry], cursor: Drawer) {
-  for index, entry in page {
-    is_first = page.get(index - 1)?.drawer != entry.drawer
-    is_last = page.get(index + 1)?.drawer != entry.drawer
-    is_selected = entry.drawer == cursor
-    marker = if is_selected { "▶" } else { " " }
-    place = if is_first {
-      "{marker} {entry.drawer.name()}"
-    } else if is_last {
-      "   └"
+// Draws the entries from `start` up to `end`. A drawer is named once, and a bracket joins its
+// things. An arrow points to any that are off the page, since just a few may suggest a rule that
+// isn't there.
+fn entry_rows(listed: [Entry], start: Size, end: Size, cursor: Drawer) {
+  require end <= listed.size
+
+  for index in start..end {
+    entry = listed[index]
+    has_more_above = listed.get(index - 1)?.drawer == entry.drawer
+    has_more_below = listed.get(index + 1)?.drawer == entry.drawer
+    is_named = index == start or not has_more_above
+    marker = if index == start and has_more_above {
+      "↑"
+    } else if index == end - 1 and has_more_below {
+      "↓"
+    } else if is_named and entry.drawer == cursor {
+      "▶"
     } else {
-      "   │"
+      " "
     }
 
-    item_row(place, entry.item, bold: is_selected)
+    place = if is_named { entry.drawer.name() } else if has_more_below { " │" } else { " └" }
+    item_row("{marker} {place}", entry.item, bold: entry.drawer == cursor)
   }
 }
 
