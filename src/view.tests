@@ -335,6 +335,21 @@ test "the verdict follows the score, and fits on the screen" {
   expect screen.contains(verdict)
 }
 
+// Opens every wrong drawer for the first customer, and closes up. Returns each screen on the way.
+fn worst_day(workshop_number: Int) -> List<Text> {
+  var player = sit_down(workshop_number, size: (80, 22))
+  var screens: List<Text> = [player.open_shop()]
+  home = player.right_drawer()
+  for drawer in all_drawers[10..].filter(each => each != home) { screens.push(player.pull(drawer)) }
+  screens.push(player.pull(home))
+  screens.push(player.press("c"))
+  screens
+}
+
+test "the longest workshop number fits beside the lowest score" {
+  expect worst_day(Int.min_value()).all(screen => screen.contains("No. -9223372036854775808"))
+}
+
 test "six different customers come, and each is the one who's served" {
   var player = sit_down(each(1, 9, Int.min_value(), Int.max_value())), visitors = Set<Text>()
   var screen = player.open_shop()
