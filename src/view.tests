@@ -335,19 +335,34 @@ test "the verdict follows the score, and fits on the screen" {
   expect screen.contains(verdict)
 }
 
-// Opens every wrong drawer for the first customer, and closes up. Returns each screen on the way.
-fn worst_day(workshop_number: Int) -> List<Text> {
+// The screens of a day in the smallest window, which begins with this many wrong drawers.
+fn screens_of_day(workshop_number: Int, mistakes: Int) -> List<Text> {
   var player = sit_down(workshop_number, size: (80, 22))
-  var screens: List<Text> = [player.open_shop()]
+  var screens: List<Text> = [player.press(""), player.open_shop()]
   home = player.right_drawer()
-  for drawer in all_drawers[10..].filter(each => each != home) { screens.push(player.pull(drawer)) }
-  screens.push(player.pull(home))
-  screens.push(player.press("c"))
+  for drawer in all_drawers[10..].filter(each => each != home)[..mistakes] {
+    screens.push(player.pull(drawer))
+  }
+
+  while player.state.game.stage is not :over {
+    screens.push(player.pull(player.right_drawer()))
+    screens.push(player.press("c"))
+  }
+
   screens
 }
 
 test "the longest workshop number fits beside the lowest score" {
-  expect worst_day(Int.min_value()).all(screen => screen.contains("No. -9223372036854775808"))
+  screens = screens_of_day(Int.min_value(), mistakes: 14)
+  expect screens.all(screen => screen.contains("No. -9223372036854775808"))
+}
+
+test "nothing is cut off, whatever the workshop's number, the customer and the score" {
+  // The lowest numbers are the longest, and eleven in a row begin with each of the customers.
+  number = Int.min_value() + each(0..11)
+  for screen in screens_of_day(number, mistakes: each(0, 2, 6, 9, 14)) {
+    expect not screen.contains("…")
+  }
 }
 
 test "six different customers come, and each is the one who's served" {
