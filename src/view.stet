@@ -73,7 +73,7 @@ fn handle_keys(edit state: App) {
 }
 
 fn header(state: App) {
-  ui.row(gap: 2, () => {
+  ui.row(gap: 1, () => {
     ui.label("The Old Carpenter's Drawers", style: Style { bold: true })
     ui.label("No. {state.workshop_number}", style: muted, width: :fill)
     ui.label(progress(state.game), style: Style { bold: true })
