@@ -26,3 +26,28 @@ test "looks that are evenly spread can leave a guess, so the letter doesn't call
   expect List.filled_by(20, seed => even_looks_leave_a_guess(seed)).has(true)
   expect not letter_as_read().contains("enough if you spread them")
 }
+
+// All that the letter may say. Add a sentence only with the claim or the test that makes it true.
+const promises = [
+  // The claims on `face` and `plates`.
+  "I never labeled anything, and never needed to",
+  // The claim on `System.place`, and `System.is_learnable`.
+  "One thing about a tool tells me its cabinet, and another its drawer, though not every cabinet has its drawers sorted by the same thing",
+  // A System has one order for each feature.
+  "Wherever I sort by the same thing, I keep the same order",
+  // `System.is_learnable`.
+  "Length and wear run up or down",
+  // chance.tests.
+  "The rest go as I like them",
+  // fairness.stet, whose first five looks try every cabinet.
+  "You've time to open 10 drawers, and it's enough if you try every cabinet and choose each look well",
+  // The claims on `Game` and `Game.open`. NOTES.md has the one case in which fewer come.
+  "Then 6 customers will want things you haven't seen",
+  "A find earns 3 points, and a wrong drawer costs 1",
+  "Reopening is free",
+]
+
+test "the letter says just what's proved or tested" {
+  sentences = paragraphs.join(" ").trim_suffix(".").split('.').map(part => "{part.trim()}")
+  expect sentences == promises.map(promise => "{promise}")
+}
