@@ -6,7 +6,7 @@ import ./game { customer_count, look_count, points_per_find }
 const paragraphs = [
   "I never labeled anything, and never needed to. One thing about a tool tells me its cabinet, and another its drawer, though not every cabinet has its drawers sorted by the same thing.",
   "Wherever I sort by the same thing, I keep the same order. Length and wear run up or down. The rest go as I like them.",
-  "You've time to open {look_count} drawers, and it's enough if you spread them about. Then {customer_count} customers will want things you haven't seen. A find earns {points_per_find} points, and a wrong drawer costs 1. Reopening is free.",
+  "You've time to open {look_count} drawers, and it's enough if you try every cabinet and choose each look well. Then {customer_count} customers will want things you haven't seen. A find earns {points_per_find} points, and a wrong drawer costs 1. Reopening is free.",
 ]
 
 const keys = [
