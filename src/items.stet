@@ -17,6 +17,9 @@ pub table Feature | title: Str | is_graded: Bool | labels: [Str; value_count] {
   source          | "Source"   | false           | ["bought", "found", "gift", "homemade", "inherited"]
 }
 
+// The letter tells the player that these two run up or down, and no others.
+claim every feature: Feature { feature.is_graded == (feature is :length | :wear) }
+
 pub fn Feature.label(self, value: Value) -> Str { @labels[value] }
 
 pub const kind_count = 3

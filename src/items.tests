@@ -5,6 +5,13 @@ test "a thing is named after its material and its use" {
     == "steel, shaping, 6 in, new, found"
 }
 
+// The proof that these run up or down is about positions, and the player only sees the words.
+test "lengths read from short to long, and wear from best to worst" {
+  inches = Feature.length.labels.filter_map(label => label.trim_suffix(" in").to_int())
+  expect inches.size == 5 and inches.is_sorted()
+  expect Feature.wear.labels == ["new", "good", "worn", "battered", "broken"]
+}
+
 test "things that differ never read the same" (one: Item, other: Item) {
   reads_the_same = one.name() == other.name()
     and Feature.all.all(feature => one.label(feature) == other.label(feature))
