@@ -14,6 +14,12 @@ pub type App {
   // The drawer that was last pulled, and what came of it.
   pub readonly last_pull: (Drawer, Outcome)? = none,
 }
+  // A game keeps its workshop, and nothing here swaps in another before the day is over.
+  claim every method {
+    if old @game.stage is not :over {
+      @game.has_same_workshop(old @game) and @workshop_number == old @workshop_number
+    }
+  }
 
 // A number that's short enough to pass to a friend.
 pub fn random_workshop() -> Int { 1 + Random.below(999_999) }

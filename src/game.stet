@@ -77,6 +77,10 @@ pub spec fn Game.has_seen(self, item: Item, drawer: Drawer) -> Bool {
   @opened.has(drawer) and @workshop.contents(drawer).has(item)
 }
 
+pub spec fn Game.has_same_workshop(self, other: Game) -> Bool {
+  identical(@workshop, other.workshop)
+}
+
 // The system, once there's nothing left to spoil.
 pub fn Game.revealed_system(self) -> System? {
   claim result == if @stage is :over { some(@workshop.system) } else { none }
