@@ -31,7 +31,10 @@ pub fn App.new(workshop_number: Int) -> App {
 // Starts a new game, if this one is over.
 pub fn App.start_again(edit self, workshop_number: Int) {
   claim if old @game.stage is :over {
-    @workshop_number == workshop_number and identical(@game, Game.new(workshop_number))
+    @workshop_number == workshop_number
+      and identical(@game, Game.new(workshop_number))
+      and @filter == Filter {}
+      and @last_pull is none
   } else {
     identical(self, old self)
   }
