@@ -27,6 +27,15 @@ test "--workshop chooses the game" {
   expect main() == 0 and Stdout.out.contains("No. 4821")
 }
 
+test "without --workshop, chance chooses the game" {
+  run_as_written()
+  drawn = each(4820, 77_776)
+  Random.below.answer_next(drawn)
+  Stdin.after(1s, "\r")
+  Stdin.after(2s, "q")
+  expect main() == 0 and Stdout.out.contains("No. {drawn + 1}")
+}
+
 test "a workshop that isn't a number is refused before the screen is taken over" {
   Env.arguments = ["--workshop", "seven"]
   expect main() == 2 and not Stdout.out.contains("Carpenter")
