@@ -8,6 +8,15 @@
   has been opened before is never a guess, and doesn't count as a wrong drawer.
 - **What if nothing unseen is left?** A wrong drawer shows its contents like any other, so enough
   wrong guesses can open them all. The day then ends early, and the remaining customers don't come.
+  So from the tenth on, each wrong drawer also loses a customer's 3 points, and the score is still given
+  out of 18. The alternative is for a wrong drawer to keep its contents hidden.
+- **Is a thing unseen if another of the same name has been seen?** Yes, if any feature differs. A
+  customer may want a chisel when the notebook has another chisel, from another drawer. The alternative
+  is to ask only for names that haven't been seen.
+- **Should a drawer that won't open say why?** It does after the last look, but between customers and at
+  the end, Enter on a shut drawer changes nothing on the screen.
+- **Should the cabinets keep their letters at the end?** The labels replace them, though the notebook
+  still calls a drawer B3.
 
 ## Rules that must always hold
 1. Everything sits where the hidden system puts it, and the system has just one place for it.

@@ -34,7 +34,8 @@ These hold in every workshop, whatever the player does.
   five at most. Any two workshops that look the same in those drawers put everything in the same place.
 
 **The game**
-- Opening a drawer or calling a customer never changes the system, moves a thing or crashes.
+- Opening a drawer or calling a customer never changes the system, moves a thing or crashes. Nor does
+  any other action swap in another workshop before the day is over.
 - A customer's request is in the workshop, is in no drawer that you've opened, and shares its drawer
   with at least three other things that follow the same rule.
 - The score starts at 0. The drawer that holds the request earns 3 points, any other new drawer costs 1
@@ -47,8 +48,9 @@ These hold in every workshop, whatever the player does.
 
 **What's chosen for the screen**
 - The notebook has just the things that you've seen and that pass the filter.
-- Until the end, all shut drawers get the same face and color. With a filter set, an opened one gets
-  the full light just when all its things match, and the partial light just when only some do.
+- Until the end, all shut drawers get the same face and color.
+- With a filter set, even at the end, an opened drawer gets the full light just when all its things
+  match, and the partial light just when only some do.
 - At the end, each label on a cabinet or a drawer is true of everything that belongs there, and each
   base names the feature that sorts that cabinet's drawers.
 
@@ -57,18 +59,21 @@ No index, sum or range check in the program's own code can fail.
 ## Where the proofs stop
 - They end where a text and a color have been chosen. Drawing those in the right place, and which key
   does what, are only tested. The terminal libraries are taken on trust.
-- The claims about labels use the same table of words as the notebook does. That table is only tested.
+- The claims about labels use the same table of words as the notebook does. That table is only tested,
+  including that it lists length and wear in their natural order.
 - Making a workshop draws at random until the result is suitable. That it finishes is only tested.
 - The proof about ten looks shows that the evidence is there. That a player can reason from it is tested.
 - They cover today's ways of asking the rules. That nothing else on the screen gives a secret away is
   tested. Besides, the limits in package.stet stop the screen's code from building a workshop or a game
-  itself, as the workshop's number would let it.
+  itself, as the workshop's number would let it. They don't stop view.stet, which handles the keys, from
+  trying a drawer in a copy of the game. Only the tests would catch it showing the answer.
 
 ## What's only tested
 - The screen, with its colors, depends only on what you've seen. At each step of 15 games it's compared
   with a twin's, whose number, system and unopened drawers are made anew.
 - The keys, the cursor, the filter, the score, the notebook's order and paging, and what the game says
   agree with a plain model through whole games, at several window heights. Nothing in them is cut off.
+- The letter has just the sentences in a list, where each is matched by hand with a claim or a test.
 - The labels at the end, as read off the screen, lead to everything in all 25 drawers.
 - Requests can't be foretold: over thousands of games, each shut drawer is asked for about equally
   often, whatever came before. The systems are spread evenly too.
