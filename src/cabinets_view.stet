@@ -38,22 +38,25 @@ pub fn show(state: App, has_rails: Bool) {
 
 // What's written on a cabinet's top and base. The labels only go on when the game is over.
 fn plates(state: App, cabinet: Slot) -> (Text, Text) {
+  // At the end, a top has the letter under which the notebook lists its things, and their label.
   claim if state.game.revealed_system() is some(system) {
     result.1 == "by {system.drawers_by[cabinet].title.lower_ascii()}" and every item: Item {
-      if system.place(item).cabinet == cabinet { result.0 == " {item.label(system.cabinets_by)} " }
+      if system.place(item).cabinet == cabinet {
+        result.0 == "{system.place(item).name()[..1]} {item.label(system.cabinets_by)}"
+      }
     }
   } else {
-    result.0 == " {filing.cabinet_name(cabinet)} " and result.1 == ""
+    result.0 == filing.cabinet_name(cabinet) and result.1 == ""
   }
 
   name = filing.cabinet_name(cabinet)
-  system = state.game.revealed_system() else return (" {name} ", "")
+  system = state.game.revealed_system() else return (name, "")
   label = system.cabinets_by.label(system.cabinet_value(cabinet))
-  (" {label} ", "by {system.drawers_by[cabinet].title.lower_ascii()}")
+  ("{name} {label}", "by {system.drawers_by[cabinet].title.lower_ascii()}")
 }
 
 fn draw_carcass(edit frame: Frame, plate: (Text, Text), left: Size, height: Size) {
-  frame.put(left, 0, "┏{centered(plate.0, "━")}┓", carcass)
+  frame.put(left, 0, "┏{centered(spaced(plate.0), "━")}┓", carcass)
   for top in 1..height - 1 { frame.put(left, top, "┠{centered("", "─")}┨", carcass) }
   frame.put(left, height - 1, "┗{centered(plate.1, "━")}┛", carcass)
 }
@@ -126,6 +129,11 @@ fn face_style(state: App, drawer: Drawer) -> Style {
   matches = contents.count(item => state.filter.accepts(item))
   if matches == contents.size { return matching_face }
   if matches > 0 { partly_matching_face } else { open_face }
+}
+
+// Sets a cabinet's top off from the frame with spaces, as far as there's room for them.
+fn spaced(top: Str) -> Text {
+  if top.char_count() + 2 <= face_width { " {top} " } else { top.pad_end(face_width) }
 }
 
 fn centered(text: Str, fill: Str) -> Text {

@@ -18,6 +18,8 @@ fn Game.right_drawer(self) -> Drawer { @workshop.system.place(@wanted()) }
 // These let the tests of other modules cheat.
 pub fn peek(game: Game, drawer: Drawer) -> [Item] { game.workshop.contents(drawer) }
 
+pub fn system_of(game: Game) -> System { game.workshop.system }
+
 pub fn right_drawer_in(game: Game) -> Drawer { game.right_drawer() }
 
 test "there are ten looks, and reopening doesn't use one" {

@@ -215,9 +215,13 @@ fn Player.serve_everyone(edit self) -> Text {
   @press("")
 }
 
-// The word that's written on a cabinet's top or base.
+// The words that are written on a cabinet's top or base.
 fn read_plate(screen: tui.Frame, cabinet: Int, row: Int) -> Text {
   read_cells(screen, 5 + 15 * cabinet, row, 11).0.replace("━", "").trim()
+}
+
+fn read_tops(screen: tui.Frame) -> List<Text> {
+  List.filled_by(5, cabinet => read_plate(screen, cabinet, 1))
 }
 
 test "at the end, the labels alone lead to everything in the workshop" {
@@ -228,17 +232,59 @@ test "at the end, the labels alone lead to everything in the workshop" {
   expect text.contains("You scored 18 out of 18") and text.contains("The shop is yours")
 
   screen = player.screen_after("")
-  tops = List.filled_by(5, cabinet => read_plate(screen, cabinet, 1))
-  [outer] = Feature.all.filter(feature => tops.all(top => feature.labels.has(top)))
+  tops = read_tops(screen)
+  [outer] = Feature.all.filter(feature => tops.all(top => feature.labels.has(top[2..])))
     else panic("the tops don't name one feature")
   for drawer in all_drawers {
     base = read_plate(screen, drawer.cabinet, if has_rails { 11 } else { 7 })
     inner = Feature.all.first_where(feature => base == "by {feature.title.lower_ascii()}")
       else panic("the base doesn't name a feature")
     for item in game.peek(player.state.game, drawer) {
-      expect tops[drawer.cabinet] == item.label(outer)
+      expect tops[drawer.cabinet] == "{drawer.name()[..1]} {item.label(outer)}"
       expect read_face(screen, drawer).0 == item.label(inner)
     }
+  }
+}
+
+// Walks to the drawer with this name, such as "C1", and pulls it.
+fn Player.pull_named(edit self, name: Str) -> Text {
+  @pull(all_drawers.first_where(drawer => drawer.name() == name) else panic("no such drawer"))
+}
+
+// Opens each of these drawers in turn, and presses c after each.
+fn Player.serve(edit self, names: Str) {
+  for name in names.words() {
+    _ = @pull_named(name)
+    _ = @press("c")
+  }
+}
+
+test "the cabinets keep their letters at the end, even beside the longest labels" {
+  var player = sit_down(6, size: (80, 22))
+  _ = player.open_shop()
+  expect player.press("").lines()[1].trim()
+    == "┏━━━━ A ━━━━┓  ┏━━━━ B ━━━━┓  ┏━━━━ C ━━━━┓  ┏━━━━ D ━━━━┓  ┏━━━━ E ━━━━┓"
+
+  player.serve("C4 D3 E5 E2 E3 E4")
+  expect player.press("").lines()[1].trim()
+    == "┏ A holding ┓  ┏B fastening┓  ┏ C shaping ┓  ┏ D marking ┓  ┏E measuring┓"
+}
+
+test "every label fits whole between a cabinet's corners, in any window" {
+  size = each((80, 22), (81, 31), (80, 32), (200, 60))
+  feature = each(Feature.all)
+  var number = 1
+  while game.system_of(sit_down(number).state.game).cabinets_by != feature { number += 1 }
+
+  var player = sit_down(number, size)
+  _ = player.open_shop()
+  tops =
+    player.serve_everyone().lines()[1].split_text("┏").list()[1..].map(top => "{top.trim_end()}")
+  expect tops.size == 5
+  for cabinet, letter in ["A", "B", "C", "D", "E"] {
+    label = game.peek(player.state.game, Drawer { cabinet, row: 0 })[0].label(feature)
+    expect tops[cabinet].char_count() == 12
+    expect tops[cabinet].strip_suffix("┓")?.replace("━", "").trim() == "{letter} {label}"
   }
 }
 
