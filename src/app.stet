@@ -62,6 +62,11 @@ pub fn App.pull(edit self) {
   if outcome is not :refused { @clear_filter() }
 }
 
+// The drawer that was last pulled, if it stayed shut.
+pub fn App.refused_drawer(self) -> Drawer? {
+  if @last_pull is some((drawer, :refused)) { drawer } else { none }
+}
+
 pub fn App.move_on(edit self) {
   // The cursor stays put, so it's no hint of where the request is.
   claim identical(@game, after_moving_on(old @game)) and @cursor == old @cursor

@@ -20,6 +20,8 @@ type Model {
   mistakes: Int = 0,
   // What the game should say about the last drawer that was pulled.
   news: Text = "Nothing is labeled",
+  // The drawer that the game should say stays shut, once the customers have begun to come.
+  stuck: Text? = none,
 }
 
 const filter_keys = ["m", "u", "l", "w", "s"]
@@ -53,18 +55,24 @@ fn Model.pull(edit self) {
       @news = "It isn't in {name}, and that costs a point."
       @mistakes += 1
     }
-    else => {
+    :looking => {
       @news = "You have no looks left, so {name} stays shut."
+      return
+    }
+    :served(_) | :closed => {
+      @stuck = name
       return
     }
   }
 
+  @stuck = none
   @opened.add(@cursor)
   @filter.clear()
 }
 
 fn Model.call_customer(edit self, request: Item?) {
   if @phase is :waiting(_) | :closed or @opened.size < 10 { return }
+  @stuck = none
   @filter.clear()
   if @finds == 6 or @opened.size == 25 {
     @phase = :closed
@@ -144,7 +152,11 @@ fn Model.expect_story(self, event: Str, advice: Str) {
       expect event.starts_with(@news) and advice.contains("press c") == (@opened.size == 10)
     :waiting(_) => expect event.contains(" comes in.") and advice.starts_with(@news)
     :served(item) => {
-      expect event.ends_with(" is glad of the {item.name()}. You earn 3 points.")
+      expect match @stuck {
+        some(name) => event == "Nobody is waiting, so {name} stays shut."
+        none => event.ends_with(" is glad of the {item.name()}. You earn 3 points.")
+      }
+
       expect advice.starts_with(
         if @finds == 6 {
           "That was the last customer."

@@ -74,8 +74,15 @@ fn served(state: App, item_name: Str) -> [Line; 2] {
     "That was the last customer. Press c to close up."
   }
 
-  event = "Found it! {visitor.title} is glad of the {item_name}. You earn {points_per_find} points."
-  [Line { text: event, mood: :good }, Line { text: advice }]
+  event = match state.refused_drawer() {
+    some(drawer) => Line { text: "Nobody is waiting, so {drawer.name()} stays shut." }
+    none => Line {
+      text: "Found it! {visitor.title} is glad of the {item_name}. You earn {points_per_find} points.",
+      mood: :good,
+    }
+  }
+
+  [event, Line { text: advice }]
 }
 
 fn ending(played: Game) -> [Line; 2] {

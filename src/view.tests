@@ -302,6 +302,65 @@ test "at the end, the filter still lights up an opened drawer" {
   expect lighting_keys == 2
 }
 
+// The three lines under the cabinets, in a window without rails.
+fn story_lines(screen: Str) -> List<Text> { screen.lines()[8..11].map(line => "{line.trim()}") }
+
+// In workshop 7, the first customer has been given the knotted line, and then C1 has been pulled.
+fn refused_between_customers() -> Player {
+  var player = sit_down(7)
+  _ = player.open_shop()
+  _ = player.pull_named("E4")
+  _ = player.pull_named("C1")
+  player
+}
+
+test "between customers, a shut drawer says why it stays shut, and costs nothing" {
+  var player = refused_between_customers()
+  screen = player.press("")
+  lines = story_lines(screen)
+  expect lines[0] == "Nobody is waiting, so C1 stays shut."
+  expect lines[1] == "Press c to call the next customer."
+  expect lines[2].starts_with("Found knotted line") and screen.contains("Score 3")
+  expect notebook.entries(player.state.game).all(entry => entry.drawer.name() != "C1")
+}
+
+test "between customers, the message stays until another drawer is pulled" {
+  var player = refused_between_customers()
+  for keys in ["{right}{down}", "m", "?\r", "n"] {
+    expect story_lines(player.press(keys))[0] == "Nobody is waiting, so C1 stays shut."
+  }
+
+  filter = player.state.filter
+  expect story_lines(player.press(" "))[0] == "Nobody is waiting, so D2 stays shut."
+  expect filter.is_set() and player.state.filter == filter
+
+  line = story_lines(player.pull_named("A1"))[0]
+  expect line.starts_with("Found it!") and line.contains("knotted line")
+}
+
+test "calling a customer clears the message" {
+  var player = refused_between_customers()
+  screen = player.press("c")
+  lines = story_lines(screen)
+  expect lines[0].starts_with("The clockmaker comes in.") and lines[2].starts_with("Find: dip pen")
+  expect lines[1] == "Which drawer is it in? Each wrong one costs a point."
+  expect not screen.contains("stays shut")
+}
+
+test "after the last customer a shut drawer says why too, until the shop is closed up" {
+  var player = sit_down(7)
+  _ = player.open_shop()
+  player.serve("E4 D4 E1 C2 E3")
+  _ = player.pull_named("D3")
+  lines = story_lines(player.pull_named("C1"))
+  expect lines[0] == "Nobody is waiting, so C1 stays shut."
+  expect lines[1] == "That was the last customer. Press c to close up."
+
+  screen = player.screen_after("c")
+  expect not screen.text().contains("stays shut")
+  expect read_tops(screen) == ["A steel", "B wood", "C brass", "D bone", "E leather"]
+}
+
 test "n starts a new game, but only once this one is over" {
   var player = sit_down(-1)
   expect player.press("\rn").contains("9 looks left")
