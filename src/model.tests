@@ -135,7 +135,11 @@ fn Model.expect_screen(self, screen: Frame) {
     :looking => ""
     :waiting(item) => item_row("Find:", item)
     :served(item) => item_row("Found", item)
-    :closed => "Press n for a new workshop, or q to quit."
+    :closed => match @stuck {
+      some(name) =>
+        "The day is over, so {name} stays shut. Press n for a new workshop, or q to quit."
+      none => "Press n for a new workshop, or q to quit."
+    }
   }
 
   @expect_story(lines[below_cabinets], lines[below_cabinets + 1])

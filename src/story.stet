@@ -96,6 +96,13 @@ fn ending(played: Game) -> [Line; 2] {
   ]
 }
 
+// The line that follows the narration once the day is over.
+pub fn parting_line(state: App) -> Text {
+  choices = "Press n for a new workshop, or q to quit."
+  drawer = state.refused_drawer() else return choices
+  "The day is over, so {drawer.name()} stays shut. {choices}"
+}
+
 table verdict(points_lost: Int) -> Str {
   0     => "Forty years, and nobody else ever saw it. The shop is yours."
   1..=2 => "Nearly as I'd have done it. You'll make a journeyman."

@@ -98,7 +98,7 @@ fn narration(state: App) {
     match state.game.stage {
       :searching(item) => notebook_view.item_row("Find:", item, bold: true)
       :served(item) => notebook_view.item_row("Found", item, bold: false)
-      :over => ui.label("Press n for a new workshop, or q to quit.")
+      :over => ui.label(story.parting_line(state))
       :browsing => {}
     }
   })

@@ -361,6 +361,36 @@ test "after the last customer a shut drawer says why too, until the shop is clos
   expect read_tops(screen) == ["A steel", "B wood", "C brass", "D bone", "E leather"]
 }
 
+// In workshop 7, everyone has been served and the shop closed up, and then C1 has been pulled.
+fn refused_at_end() -> Player {
+  var player = sit_down(7, size: (80, 22))
+  _ = player.open_shop()
+  player.serve("E4 D4 E1 C2 E3 D3")
+  _ = player.pull_named("C1")
+  player
+}
+
+test "at the end, a shut drawer says why it stays shut, under the score and the verdict" {
+  var player = refused_at_end()
+  lines = story_lines(player.press(""))
+  expect lines[0].starts_with("You scored 18 out of 18") and lines[1].contains("The shop is yours")
+  expect lines[2] == "The day is over, so C1 stays shut. Press n for a new workshop, or q to quit."
+  expect story_lines(player.pull_named("A1"))
+    == [lines[0], lines[1], "Press n for a new workshop, or q to quit."]
+}
+
+test "at the end, the message stays until another drawer is pulled or a new game starts" {
+  var player = refused_at_end()
+  for keys in ["{right}{down}", "m", "x", "w", "?\r", "c"] {
+    expect story_lines(player.press(keys))[2].starts_with("The day is over, so C1 stays shut.")
+  }
+
+  filter = player.state.filter
+  expect story_lines(player.press(" "))[2].starts_with("The day is over, so D2 stays shut.")
+  expect filter.is_set() and player.state.filter == filter
+  expect not player.press("n").contains("stays shut")
+}
+
 test "n starts a new game, but only once this one is over" {
   var player = sit_down(-1)
   expect player.press("\rn").contains("9 looks left")
