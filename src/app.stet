@@ -55,6 +55,15 @@ pub fn App.pull(edit self) {
   // It pulls the selected drawer, once, and does nothing else to the game.
   claim identical(@game, after_opening(old @game, old @cursor)) and @cursor == old @cursor
 
+  // A drawer that stays shut costs nothing and leaves the filter alone. Only the news changes, and
+  // that's the same whatever is inside.
+  claim if not @game.opened.has(@cursor) {
+    identical(self, App { ..old self, last_pull: (@cursor, :refused) })
+  }
+
+  // The player is told that a drawer stays shut just when the one that they pulled does.
+  claim @refused_drawer() == if @game.opened.has(@cursor) { none } else { some(@cursor) }
+
   outcome = @game.open(@cursor)
   @last_pull = (@cursor, outcome)
 
@@ -70,6 +79,9 @@ pub fn App.refused_drawer(self) -> Drawer? {
 pub fn App.move_on(edit self) {
   // The cursor stays put, so it's no hint of where the request is.
   claim identical(@game, after_moving_on(old @game)) and @cursor == old @cursor
+
+  // Calling a customer or closing up clears the news, and a call that does nothing leaves it.
+  claim if @game.stage == old @game.stage { identical(self, old self) } else { @last_pull is none }
 
   if not @game.can_move_on() { return }
   @game.move_on()

@@ -31,6 +31,19 @@ fn expect_same_as_twin(edit player: Player, size: (Int, Int), edit rng: Rng) -> 
   player.state.game.stage is :searching(_) and player.right_drawer() != twin.right_drawer()
 }
 
+// Pulls a drawer that won't open, in the game and in its twin, and compares what each then shows.
+fn expect_same_refusal(edit player: Player, size: (Int, Int), edit rng: Rng) {
+  shut = all_drawers.filter(drawer => not player.state.game.opened.has(drawer))
+  drawer = rng.choice(shut) else return
+  number = player.state.workshop_number
+  var twin = sit_down(size: size)
+  twin.state = app.twin_of(player.state, number + number_gap, edit rng)
+  expect player.pull(drawer).contains("{drawer.name()} stays shut")
+  _ = twin.pull(drawer)
+  expect without_number(player.screen_after(""), number)
+    == without_number(twin.screen_after(""), number + number_gap)
+}
+
 // Plays a whole game, and returns how often the request was in another drawer in the twin.
 fn expect_secret_game(seed: Int) -> Int {
   size = if seed % 2 == 0 { (80, 24) } else { (100, 40) }
@@ -44,6 +57,10 @@ fn expect_secret_game(seed: Int) -> Int {
 
   loop {
     if expect_same_as_twin(edit player, size, edit rng) { moved_requests += 1 }
+    if player.state.game.stage is not :searching(_) {
+      expect_same_refusal(edit player, size, edit rng)
+    }
+
     match player.state.game.stage {
       :browsing | :served(_) => _ = player.press("c")
       :searching(_) if rng.chance(0.5) => _ = player.pull(all_drawers[rng.below(25)])
