@@ -45,6 +45,9 @@ These hold in every workshop, whatever the player does.
   at the end.
 - Pulling opens the selected drawer and no other. Moving and filtering leave the game alone, and
   starting again does nothing until it's over.
+- Pulling a drawer that stays shut leaves the game, the score and your filter as they were. That drawer
+  is noted for the message, whatever is in it. Moving and filtering keep the note, and pulling a drawer
+  that opens, calling a customer, closing up or starting again clears it.
 
 **What's chosen for the screen**
 - The notebook has just the things that you've seen and that pass the filter.
@@ -52,7 +55,8 @@ These hold in every workshop, whatever the player does.
 - With a filter set, even at the end, an opened drawer gets the full light just when all its things
   match, and the partial light just when only some do.
 - At the end, each label on a cabinet or a drawer is true of everything that belongs there, and each
-  base names the feature that sorts that cabinet's drawers.
+  base names the feature that sorts that cabinet's drawers. A cabinet's label follows the letter that
+  begins its drawers' names, which the notebook uses.
 
 No index, sum or range check in the program's own code can fail.
 
@@ -70,7 +74,10 @@ No index, sum or range check in the program's own code can fail.
 
 ## What's only tested
 - The screen, with its colors, depends only on what you've seen. At each step of 15 games it's compared
-  with a twin's, whose number, system and unopened drawers are made anew.
+  with a twin's, whose number, system and unopened drawers are made anew. That includes pulling a
+  drawer that stays shut, in both.
+- The words that say why a drawer stays shut, where they appear, and that they outlast the letter.
+- Each cabinet's letter and label fit whole on its top, for all 25 labels and at four window sizes.
 - The keys, the cursor, the filter, the score, the notebook's order and paging, and what the game says
   agree with a plain model through whole games, at several window heights. Nothing in them is cut off.
 - The letter has just the sentences in a list, where each is matched by hand with a claim or a test.
