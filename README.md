@@ -46,8 +46,8 @@ These hold in every workshop, whatever the player does.
 - Pulling opens the selected drawer and no other. Moving and filtering leave the game alone, and
   starting again does nothing until it's over.
 - Pulling a drawer that stays shut leaves the game, the score and your filter as they were. That drawer
-  is noted for the message, whatever is in it. Moving and filtering keep the note, and pulling a drawer
-  that opens, calling a customer, closing up or starting again clears it.
+  is noted for the message, whatever is in it. Moving and filtering keep the note, and opening or
+  reopening a drawer, calling a customer, closing up or starting again clears it.
 
 **What's chosen for the screen**
 - The notebook has just the things that you've seen and that pass the filter.
