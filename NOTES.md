@@ -19,8 +19,12 @@ None.
 9. What I'm shown is true: the notebook, the drawers that light up, and the labels at the end.
 10. Pulling a drawer that stays shut costs nothing, leaves my filter alone, and tells me nothing about
     what's inside.
-11. At the end, each cabinet shows the letter that the notebook uses for it, beside a label that's true
-    of everything in it.
+11. At the end, each cabinet shows the letter that the notebook uses for it. While his labels show, it's
+    beside one that's true of everything in the cabinet.
+12. Until the day is over, nothing tells me whether a mark is right, beyond what I've seen in opened
+    drawers.
+13. Chalk never changes my looks, my score or what customers ask for, and only I change a mark.
+14. Both counts of my chalk at the end are true.
 
 ## Other rules that a player would notice
 - A drawer holds four or five different things. They share two features, and never a third.
@@ -29,15 +33,15 @@ None.
 - A shut drawer won't open after the last look, between customers or at the end, and the game says why,
   naming the drawer. Between customers that takes the place of the "Found it!" line, and at the end it
   goes before the words about n and q.
-- That message stays while the player moves, filters or reads the letter. Pulling another shut drawer
-  names that one instead. Between customers and at the end, pulling an opened drawer brings the usual
-  line back. Calling a customer, closing up or starting a new game clears it.
+- That message stays while the player moves, filters, chalks or reads the letter. Pulling another shut
+  drawer names that one instead. Between customers and at the end, pulling an opened drawer brings the
+  usual line back. Calling a customer, closing up or starting a new game clears it.
 - A wrong drawer shows its contents. Once every drawer is open the day ends early, and the score is
   still out of 18.
 - A customer waits until their thing is found, so the score can go below zero. The thing stays in
   its drawer and in the notebook.
-- Opening or reopening a drawer, or calling a customer, clears the filter.
-- A drawer turns green when all its things pass the filter, and its marks turn yellow when only some do.
+- Opening or reopening a drawer, calling a customer or taking up the chalk clears the filter.
+- A drawer turns green when all its things pass the filter, and its dots turn yellow when only some do.
 - A filter's first value is that of the customer's request, or else of the first thing in the
   selected drawer, if that has been opened.
 - The notebook has no keys for scrolling: it follows the selected drawer. Where the page cuts another
@@ -45,6 +49,21 @@ None.
 - When the day is over, the cabinets and drawers are labeled with the system. A cabinet's top has its
   letter, one space and its label, as in "E leather", and neither is ever cut short. The filter still
   lights up the drawers that were opened.
+- A key writes the next value if the mark is already of its feature, or with Shift the one before,
+  wrapping around. Otherwise it writes the value of the first thing in the drawer, or for a top, in the
+  cabinet's topmost opened drawer. If nothing has been seen there, it writes bone, fastening, 2 in, new
+  or bought, even while a customer waits.
+- The chalk stays in hand while the letter is read. c puts it down even when no customer can be called.
+  Putting it down on a top selects that cabinet's drawer 1.
+- While a top is selected, the notebook turns to that cabinet's drawer 1, and points at no drawer.
+- No mark is ever cut short. A top has its letter, one space and its mark.
+- With a filter set, an opened drawer shows its dots in place of its mark and flag. That goes for my
+  marks at the end too. Tops and shut drawers keep theirs.
+- At the end, his labels show first. While my marks show, the cabinets' bases are blank, and a place
+  with no mark isn't flagged. Swapping leaves the filter and the message alone.
+- The chalk is judged if I wrote any mark in this game, even one since rubbed out. Otherwise the end
+  says nothing of it, and k does nothing there. A new game starts with no marks.
+- The notebook gives up a row to the chalk's keys while I hold it, and to its counts at the end.
 - The workshop's number stays on show throughout the game, and replaying a workshop is allowed.
 - In a window that's too small, only q works until it's made larger.
 - Nothing is saved, and q quits at once.
