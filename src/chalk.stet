@@ -1,0 +1,48 @@
+// The player's guesses, chalked on the drawers and on the cabinets' tops.
+import ./filing { Drawer, Slot, side }
+import ./game { Game }
+import ./items { Feature, Item, Value, value_count }
+
+// One value of one feature, such as "gift" or "9 in".
+pub data Mark { feature: Feature, value: Value }
+
+pub fn Mark.label(self) -> Str { @feature.label(@value) }
+
+// Somewhere that can bear a mark.
+pub type Place = top(Slot) | drawer(Drawer)
+
+pub type Chalk { pub readonly marks: Map<Place, Mark> = Map() }
+
+pub fn Chalk.new() -> Chalk { Chalk {} }
+
+pub fn Chalk.mark(self, place: Place) -> Mark? { @marks.get(place) }
+
+// Steps a mark that's already of this feature. Any other is replaced by a value that's been seen
+// there, or else by the feature's first.
+pub fn Chalk.write(edit self, game: Game, place: Place, feature: Feature, step: i8) {
+  value = if @mark(place) is some(mark) and mark.feature == feature {
+    (mark.value + step).floor_mod(value_count)
+  } else if first_seen(game, place) is some(item) {
+    item.value(feature)
+  } else {
+    0
+  }
+
+  @marks[place] = Mark { feature, value }
+}
+
+pub fn Chalk.rub_out(edit self, place: Place) { _ = @marks.swap_remove(place) }
+
+// The first thing in the drawer, or for a top, in the cabinet's topmost opened drawer.
+fn first_seen(game: Game, place: Place) -> Item? {
+  match place {
+    :drawer(drawer) => (try game.seen_in(drawer))[0]
+    :top(cabinet) => {
+      for row in 0..side {
+        if game.seen_in(Drawer { cabinet, row }) is some(contents) { return contents[0] }
+      }
+
+      none
+    }
+  }
+}
