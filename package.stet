@@ -11,3 +11,6 @@ limits src/main.stet
   only src/app may use src/game.Game.new, src/game.Game.open, src/game.Game.move_on
   only src/main may use src/app.App.new
   only src/view may use src/app.App.pull, src/app.App.move_on, src/app.App.start_again
+
+  // Only the player's keys change a mark.
+  only src/view may use src/app.App.write_mark, src/app.App.rub_out_mark

@@ -1,8 +1,11 @@
 // A game, and where the player is in it. This module knows nothing about the screen.
+import ./chalk { Chalk, Place }
 import ./filing { Drawer, Slot }
 import ./game { Game, Outcome }
 import ./items { Feature, Item }
 import ./notebook { Filter }
+
+const top_level = -1
 
 pub type App {
   // The seed of the game, by which it can be played again.
@@ -13,6 +16,10 @@ pub type App {
   pub readonly filter: Filter = Filter {},
   // The drawer that was last pulled, and what came of it.
   pub readonly last_pull: (Drawer, Outcome)? = none,
+  pub readonly chalk: Chalk = Chalk.new(),
+  pub readonly is_holding_chalk: Bool = false,
+  // The top of the cursor's cabinet is selected, and the cursor waits on the drawer below it.
+  pub readonly is_on_top: Bool = false,
 }
   // A game keeps its workshop, and nothing here swaps in another before the day is over.
   claim every method {
@@ -42,13 +49,20 @@ pub fn App.start_again(edit self, workshop_number: Int) {
   if @game.stage is :over { self = App.new(workshop_number) }
 }
 
-// The cursor stops at the edges.
+pub fn App.selected(self) -> Place {
+  if @is_on_top { :top(@cursor.cabinet) } else { :drawer(@cursor) }
+}
+
+// The cursor stops at the edges. With the chalk in hand, the tops are a row above the drawers.
 pub fn App.move(edit self, right: i8, down: i8) {
-  claim identical(self, App { ..old self, cursor: @cursor })
+  claim identical(self, App { ..old self, cursor: @cursor, is_on_top: @is_on_top })
 
   cabinet = Slot.of(@cursor.cabinet + right) else return
-  row = Slot.of(@cursor.row + down) else return
+  level = down + if @is_on_top { top_level } else { @cursor.row }
+  is_on_top = level == top_level and @is_holding_chalk
+  row = Slot.of(if is_on_top { 0 } else { level }) else return
   @cursor = Drawer { cabinet, row }
+  @is_on_top = is_on_top
 }
 
 pub fn App.pull(edit self) {
@@ -81,8 +95,14 @@ pub fn App.move_on(edit self) {
   claim identical(@game, after_moving_on(old @game)) and @cursor == old @cursor
 
   // Calling a customer or closing up clears the news, and a call that does nothing leaves it.
-  claim if @game.stage == old @game.stage { identical(self, old self) } else { @last_pull is none }
+  // Either way, the chalk is put down.
+  claim if @game.stage == old @game.stage {
+    identical(self, App { ..old self, is_holding_chalk: false, is_on_top: false })
+  } else {
+    @last_pull is none
+  }
 
+  @put_down_chalk()
   if not @game.can_move_on() { return }
   @game.move_on()
   @last_pull = none
@@ -108,6 +128,27 @@ pub fn App.clear_filter(edit self) {
   claim identical(self, App { ..old self, filter: Filter {} })
 
   @filter = Filter {}
+}
+
+pub fn App.take_up_chalk(edit self) {
+  if @game.stage is :over { return }
+  @is_holding_chalk = true
+
+  // A filter would hide the marks on the opened drawers.
+  @clear_filter()
+}
+
+pub fn App.put_down_chalk(edit self) {
+  @is_on_top = false
+  @is_holding_chalk = false
+}
+
+pub fn App.write_mark(edit self, feature: Feature, step: i8) {
+  if @is_holding_chalk { @chalk.write(@game, @selected(), feature, step) }
+}
+
+pub fn App.rub_out_mark(edit self) {
+  if @is_holding_chalk { @chalk.rub_out(@selected()) }
 }
 
 // A claim can't call a method that edits, so the claims above call these.

@@ -2,10 +2,12 @@
 import extra/term_ui as ui
 import extra/tui { Frame, Style }
 import ./app { App }
+import ./chalk { Mark, Place }
 import ./filing { Drawer, Slot, side }
 import ./items { Item }
 
 const face_width = 11
+const mark_width = face_width - 2
 const cabinet_spacing = face_width + 4
 const left_margin = 3
 
@@ -27,13 +29,23 @@ pub fn show(state: App, has_rails: Bool) {
 
     for cabinet in 0..side {
       left = left_margin + cabinet * cabinet_spacing
-      draw_carcass(edit frame, plates(state, cabinet), left, height)
+      draw_carcass(edit frame, state, cabinet, left, height)
       for row in 0..side {
         top = 1 + row * row_spacing
         draw_drawer(edit frame, state, Drawer { cabinet, row }, left, top, not has_rails)
       }
     }
   })
+}
+
+// The mark that a place shows. It gives way to his labels, and on an opened drawer to the filter.
+fn shown_mark(state: App, place: Place) -> Mark? {
+  if state.game.stage is :over { return none }
+  if place is :drawer(drawer) and state.game.opened.has(drawer) and state.filter.is_set() {
+    return none
+  }
+
+  state.chalk.mark(place)
 }
 
 // What's written on a cabinet's top and base. The labels only go on when the game is over.
@@ -46,19 +58,24 @@ fn plates(state: App, cabinet: Slot) -> (Text, Text) {
       }
     }
   } else {
-    result.0 == filing.cabinet_name(cabinet) and result.1 == ""
+    result.1 == "" and match state.chalk.mark(:top(cabinet)) {
+      some(mark) => result.0 == "{filing.cabinet_name(cabinet)} {mark.label()}"
+      none => result.0 == filing.cabinet_name(cabinet)
+    }
   }
 
   name = filing.cabinet_name(cabinet)
+  if shown_mark(state, :top(cabinet)) is some(mark) { return ("{name} {mark.label()}", "") }
   system = state.game.revealed_system() else return (name, "")
   label = system.cabinets_by.label(system.cabinet_value(cabinet))
   ("{name} {label}", "by {system.drawers_by[cabinet].title.lower_ascii()}")
 }
 
-fn draw_carcass(edit frame: Frame, plate: (Text, Text), left: Size, height: Size) {
-  frame.put(left, 0, "┏{centered(spaced(plate.0), "━")}┓", carcass)
-  for top in 1..height - 1 { frame.put(left, top, "┠{centered("", "─")}┨", carcass) }
-  frame.put(left, height - 1, "┗{centered(plate.1, "━")}┛", carcass)
+fn draw_carcass(edit frame: Frame, state: App, cabinet: Slot, left: Size, height: Size) {
+  (top, base) = plates(state, cabinet)
+  draw_front(edit frame, state, :top(cabinet), left, 0, centered(spaced(top), "━"), carcass)
+  for row in 1..height - 1 { frame.put(left, row, "┠{centered("", "─")}┨", carcass) }
+  frame.put(left, height - 1, "┗{centered(base, "━")}┛", carcass)
 }
 
 fn draw_drawer(
@@ -70,22 +87,39 @@ fn draw_drawer(
   underline: Bool,
 ) {
   (text, style) = face(state, drawer)
-  is_selected = drawer == state.cursor
-  if is_selected {
-    frame.put(left, top, "▶{centered("", " ")}◀", pointer)
-  } else {
-    frame.put(left, top, "┃{centered("", " ")}┃", carcass)
-  }
-
-  frame.put(left + 1, top, centered(text, " "), Style { ..style, underline, reverse: is_selected })
+  front = centered(text, " ")
+  draw_front(edit frame, state, :drawer(drawer), left, top, front, Style { ..style, underline })
 }
 
-// A shut drawer shows its handle, and an opened one a mark for each thing in it. A drawer lights
-// up when everything in it passes the filter.
+// Draws a top or a drawer between the cabinet's sides, which become pointers when it's selected.
+fn draw_front(
+  edit frame: Frame,
+  state: App,
+  place: Place,
+  left: Size,
+  top: Int,
+  text: Str,
+  style: Style,
+) {
+  is_selected = place == state.selected()
+  if is_selected {
+    frame.put(left, top, "▶{text}◀", pointer)
+  } else {
+    frame.put(left, top, if place is :top(_) { "┏{text}┓" } else { "┃{text}┃" }, carcass)
+  }
+
+  frame.put(left + 1, top, text, Style { ..style, reverse: is_selected })
+}
+
+// A shut drawer shows its handle, and an opened one a dot for each thing in it, unless it shows a
+// mark. A drawer lights up when everything in it passes the filter.
 fn face(state: App, drawer: Drawer) -> (Text, Style) {
-  // Until the game is over, every shut drawer looks the same.
+  // Until the game is over, every shut drawer looks the same, but for the player's own mark.
   claim if state.game.stage is not :over and not state.game.opened.has(drawer) {
-    result.0 == "╺━╸" and result.1 == shut_face
+    result.1 == shut_face and match state.chalk.mark(:drawer(drawer)) {
+      some(mark) => result.0 == marked_face(mark, is_opened: false)
+      none => result.0 == "╺━╸"
+    }
   }
 
   // Then its label is true of anything that belongs in it.
@@ -113,6 +147,10 @@ fn face(state: App, drawer: Drawer) -> (Text, Style) {
 }
 
 fn face_text(state: App, drawer: Drawer) -> Text {
+  if shown_mark(state, :drawer(drawer)) is some(mark) {
+    return marked_face(mark, is_opened: state.game.opened.has(drawer))
+  }
+
   if state.game.revealed_system() is some(system) {
     return system.drawers_by[drawer.cabinet].label(system.drawer_value(drawer))
   }
@@ -120,6 +158,12 @@ fn face_text(state: App, drawer: Drawer) -> Text {
   contents = state.game.seen_in(drawer) else return "╺━╸"
   if not state.filter.is_set() { return contents.map(_ => "▪").join(" ") }
   contents.map(item => if state.filter.accepts(item) { "●" } else { "·" }).join(" ")
+}
+
+// A mark is written across a shut drawer's handle, or between two of an opened one's dots.
+fn marked_face(mark: Mark, is_opened: Bool) -> Text {
+  if is_opened { return "▪{centered(mark.label(), " ", mark_width)}▪" }
+  "╺{centered(spaced(mark.label(), mark_width), "━", mark_width)}╸"
 }
 
 fn face_style(state: App, drawer: Drawer) -> Style {
@@ -131,12 +175,13 @@ fn face_style(state: App, drawer: Drawer) -> Style {
   if matches > 0 { partly_matching_face } else { open_face }
 }
 
-// Sets a cabinet's top off from the frame with spaces, as far as there's room for them.
-fn spaced(top: Str) -> Text {
-  if top.char_count() + 2 <= face_width { " {top} " } else { top.pad_end(face_width) }
+// Sets words off from the line that they're written on with spaces, as far as there's room for
+// them.
+fn spaced(words: Str, width: Size = face_width) -> Text {
+  if words.char_count() + 2 <= width { " {words} " } else { words.pad_end(width) }
 }
 
-fn centered(text: Str, fill: Str) -> Text {
-  spare = face_width - text.char_count()
+fn centered(text: Str, fill: Str, width: Size = face_width) -> Text {
+  spare = width - text.char_count()
   "{fill.repeat(spare / 2)}{text}{fill.repeat(spare - spare / 2)}"
 }

@@ -145,9 +145,12 @@ fn Model.expect_screen(self, screen: Frame) {
   @expect_story(lines[below_cabinets], lines[below_cabinets + 1])
   @expect_notebook(lines[below_cabinets + 3..screen.rows - 1])
 
-  next = if @phase is :closed { "n new game" } else { "c customer" }
   expect lines[screen.rows - 1]
-    == "←↑↓→ move  Enter open  m u l w s filter  x clear  {next}  ? help  q quit"
+    == if @phase is :closed {
+      "←↑↓→ move  Enter open  m u l w s filter  x clear  n new game  ? help  q quit"
+    } else {
+      "←↑↓→ move  Enter open  mulws filter  x clear  k chalk  c call  ? help  q quit"
+    }
 }
 
 fn Model.expect_story(self, event: Str, advice: Str) {

@@ -2,7 +2,7 @@
 import extra/term_ui as ui
 import extra/tui { Color, Run, Style }
 import ./app { App }
-import ./filing { Drawer }
+import ./chalk { Place }
 import ./items { Feature, Item, value_count }
 import ./notebook { Entry }
 
@@ -26,7 +26,7 @@ pub fn show(state: App) {
     heading(state, listed.size, above: start, below: listed.size - start - page.size, columns)
     titles()
     filter_row(state)
-    entry_rows(listed, start, start + page.size, state.cursor)
+    entry_rows(listed, start, start + page.size, state.selected())
     if page.is_empty() and state.filter.is_set() {
       ui.label("Nothing you've seen matches. Press x to clear the filter.", align: :center)
     }
@@ -71,7 +71,7 @@ fn filter_row(state: App) {
 // Draws the entries from `start` up to `end`. A drawer is named once, and a bracket joins its
 // things. An arrow points to any that are off the page, since just a few may suggest a rule that
 // isn't there.
-fn entry_rows(listed: [Entry], start: Size, end: Size, cursor: Drawer) {
+fn entry_rows(listed: [Entry], start: Size, end: Size, selected: Place) {
   require end <= listed.size
 
   for index in start..end {
@@ -79,18 +79,19 @@ fn entry_rows(listed: [Entry], start: Size, end: Size, cursor: Drawer) {
     has_more_above = listed.get(index - 1)?.drawer == entry.drawer
     has_more_below = listed.get(index + 1)?.drawer == entry.drawer
     is_named = index == start or not has_more_above
+    is_selected = selected == :drawer(entry.drawer)
     marker = if index == start and has_more_above {
       "↑"
     } else if index == end - 1 and has_more_below {
       "↓"
-    } else if is_named and entry.drawer == cursor {
+    } else if is_named and is_selected {
       "▶"
     } else {
       " "
     }
 
     place = if is_named { entry.drawer.name() } else if has_more_below { " │" } else { " └" }
-    item_row("{marker} {place}", entry.item, bold: entry.drawer == cursor)
+    item_row("{marker} {place}", entry.item, bold: is_selected)
   }
 }
 

@@ -51,8 +51,26 @@ fn play(edit state: App, rows: Size) {
   cabinets_view.show(state, has_rails: rows >= rows_for_rails)
   narration(state)
   notebook_view.show(state)
-  next = if state.game.stage is :over { "n new game" } else { "c customer" }
-  ui.label("←↑↓→ move  Enter open  m u l w s filter  x clear  {next}  ? help  q quit", style: muted)
+  if state.is_holding_chalk { chalk_keys() } else { usual_keys(state) }
+}
+
+fn usual_keys(state: App) {
+  keys = if state.game.stage is :over {
+    "m u l w s filter  x clear  n new game"
+  } else {
+    "mulws filter  x clear  k chalk  c call"
+  }
+
+  ui.label("←↑↓→ move  Enter open  {keys}  ? help  q quit", style: muted)
+}
+
+fn chalk_keys() {
+  ui.row(gap: 2, () => {
+    ui.label(" Chalk in hand ", style: Style { bold: true, reverse: true })
+    ui.label("m u l w s write or step on  M U L W S step back  x rub out")
+  })
+
+  ui.label("←↑↓→ move, up to the tops  k, Enter or Space put down  c call  ? help  q quit")
 }
 
 fn handle_keys(edit state: App) {
@@ -60,16 +78,37 @@ fn handle_keys(edit state: App) {
   if ui.is_pressed(:right) { state.move(1, 0) }
   if ui.is_pressed(:up) { state.move(0, -1) }
   if ui.is_pressed(:down) { state.move(0, 1) }
-  if ui.is_pressed(:enter) or ui.is_pressed(:char(' ')) { state.pull() }
   if ui.is_pressed(:char('c')) { state.move_on() }
   if ui.is_pressed(:char('n')) { state.start_again(random_workshop()) }
   if ui.is_pressed(:char('?')) { state.is_reading_letter = true }
+  if state.is_holding_chalk { handle_chalk_keys(edit state) } else { handle_usual_keys(edit state) }
+}
+
+fn handle_usual_keys(edit state: App) {
+  if ui.is_pressed(:enter) or ui.is_pressed(:char(' ')) { state.pull() }
+  if ui.is_pressed(:char('k')) { state.take_up_chalk() }
   if ui.is_pressed(:char('x')) { state.clear_filter() }
+  if pressed_feature() is some((feature, step)) { state.turn_filter(feature, step) }
+}
+
+fn handle_chalk_keys(edit state: App) {
+  for key in [tui.Key.enter, :char(' '), :char('k')] {
+    if ui.is_pressed(key) { state.put_down_chalk() }
+  }
+
+  if ui.is_pressed(:char('x')) { state.rub_out_mark() }
+  if pressed_feature() is some((feature, step)) { state.write_mark(feature, step) }
+}
+
+// The feature whose initial was pressed, and a step through its values, which Shift turns backward.
+fn pressed_feature() -> (Feature, i8)? {
   for feature in Feature.all {
     initial = Char(feature.title[0])
-    if ui.is_pressed(:char(initial.lower_ascii())) { state.turn_filter(feature, 1) }
-    if ui.is_pressed(:char(initial)) { state.turn_filter(feature, -1) }
+    if ui.is_pressed(:char(initial.lower_ascii())) { return (feature, 1) }
+    if ui.is_pressed(:char(initial)) { return (feature, -1) }
   }
+
+  none
 }
 
 fn header(state: App) {

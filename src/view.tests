@@ -24,17 +24,22 @@ pub fn Player.screen_after(edit self, keys: Str) -> tui.Frame {
 // Returns the text on the screen after these keys are typed.
 pub fn Player.press(edit self, keys: Str) -> Text { @screen_after(keys).text() }
 
-// Walks to a drawer with the arrows, and pulls it.
-pub fn Player.pull(edit self, drawer: Drawer) -> Text {
-  across = drawer.cabinet - @state.cursor.cabinet
-  along = drawer.row - @state.cursor.row
+// The arrows that lead to a drawer, or with a row of -1 to a top.
+pub fn Player.way_to(self, cabinet: Int, row: Int) -> Text {
+  across = cabinet - @state.cursor.cabinet
+  along = row - if @state.is_on_top { -1 } else { @state.cursor.row }
   sideways = if across < 0 { left.repeat(-across) } else { right.repeat(across) }
   upright = if along < 0 { up.repeat(-along) } else { down.repeat(along) }
-  @press("{sideways}{upright}\r")
+  sideways + upright
+}
+
+// Walks to a drawer with the arrows, and pulls it.
+pub fn Player.pull(edit self, drawer: Drawer) -> Text {
+  @press("{@way_to(drawer.cabinet, drawer.row)}\r")
 }
 
 // Opens the first two cabinets, and calls a customer.
-fn Player.open_shop(edit self) -> Text {
+pub fn Player.open_shop(edit self) -> Text {
   for drawer in all_drawers[..10] { _ = @pull(drawer) }
   @press("c")
 }
@@ -220,7 +225,7 @@ fn read_plate(screen: tui.Frame, cabinet: Int, row: Int) -> Text {
   read_cells(screen, 5 + 15 * cabinet, row, 11).0.replace("━", "").trim()
 }
 
-fn read_tops(screen: tui.Frame) -> List<Text> {
+pub fn read_tops(screen: tui.Frame) -> List<Text> {
   List.filled_by(5, cabinet => read_plate(screen, cabinet, 1))
 }
 
@@ -247,12 +252,12 @@ test "at the end, the labels alone lead to everything in the workshop" {
 }
 
 // Walks to the drawer with this name, such as "C1", and pulls it.
-fn Player.pull_named(edit self, name: Str) -> Text {
+pub fn Player.pull_named(edit self, name: Str) -> Text {
   @pull(all_drawers.first_where(drawer => drawer.name() == name) else panic("no such drawer"))
 }
 
 // Opens each of these drawers in turn, and presses c after each.
-fn Player.serve(edit self, names: Str) {
+pub fn Player.serve(edit self, names: Str) {
   for name in names.words() {
     _ = @pull_named(name)
     _ = @press("c")
@@ -303,7 +308,7 @@ test "at the end, the filter still lights up an opened drawer" {
 }
 
 // The three lines under the cabinets, in a window without rails.
-fn story_lines(screen: Str) -> List<Text> { screen.lines()[8..11].map(line => "{line.trim()}") }
+pub fn story_lines(screen: Str) -> List<Text> { screen.lines()[8..11].map(line => "{line.trim()}") }
 
 // In workshop 7, the first customer has been given the knotted line, and then C1 has been pulled.
 fn refused_between_customers() -> Player {

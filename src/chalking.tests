@@ -1,0 +1,98 @@
+// The chalk, as it's used from the keyboard. Most of these are in workshop 7, in the smallest
+// window.
+import extra/tui { Frame }
+import ./filing { all_drawers }
+import ./items { Feature }
+import ./view {
+  Player, down, left, read_cells, read_face, read_tops, right, sit_down, story_lines, up,
+}
+
+fn in_workshop_7() -> Player { sit_down(7, size: (80, 22)) }
+
+// The cabinet and row of a drawer such as "C1", or of a top such as "C", whose row is -1.
+fn position(name: Str) -> (Int, Int) {
+  (Int(name[0]) - Int('A'), if name.size == 1 { -1 } else { Int(name[1]) - Int('1') })
+}
+
+// What's on the front of a drawer or a top, without color.
+fn front(screen: Frame, name: Str) -> Text {
+  (cabinet, row) = position(name)
+  chars = screen.text().lines()[2 + row].char_list()[5 + 15 * cabinet..16 + 15 * cabinet]
+  chars.map(char => "{char}").join("").trim()
+}
+
+fn walk_to(edit player: Player, name: Str) {
+  (cabinet, row) = position(name)
+  _ = player.press(player.way_to(cabinet, row))
+}
+
+// With the chalk in hand, presses a feature's key on the place until it has this label.
+fn write(edit player: Player, name: Str, label: Str) {
+  feature = Feature.all.first_where(each => each.labels.has(label)) else panic("no such label")
+  walk_to(edit player, name)
+  for _ in 0..5 {
+    _ = player.press(feature.title[..1].lower_ascii())
+    if player.state.chalk.mark(player.state.selected())?.label() == label { return }
+  }
+
+  panic("the key never came to {label}")
+}
+
+// Takes up the chalk, writes each label on its place, and puts it down.
+fn chalk_up(edit player: Player, marks: [(Str, Str)]) -> Frame {
+  _ = player.press("k")
+  for (name, label) in marks { write(edit player, name, label) }
+  player.screen_after("k")
+}
+
+test "a mark is written, stepped, replaced and rubbed out, on a drawer that stays shut" {
+  var player = in_workshop_7()
+  screen = player.screen_after("k{right}{right}sss")
+  expect front(screen, "C1") == "╺━ gift ━━╸" and screen.text().contains("Chalk in hand")
+  expect front(player.screen_after("SSS"), "C1") == "╺inherited╸"
+  expect front(player.screen_after("l"), "C1") == "╺━ 2 in ━━╸"
+  expect front(player.screen_after("x"), "C1") == "╺━╸"
+
+  var untouched = in_workshop_7()
+  after = player.screen_after(each("\r", " ", "k"))
+  expect after.runs() == untouched.screen_after("{right}{right}").runs()
+  expect after.text().contains("10 looks left") and after.text().count("any") == 5
+}
+
+test "the tops can be selected only with the chalk, and lead back to the first drawers" {
+  var player = in_workshop_7()
+  expect player.press("\r{up}").contains("▶ ▪ ▪ ▪ ▪ ▪ ◀")
+
+  on_top = player.press("k{up}{up}{left}")
+  expect on_top.contains("▶━━━━ A ━━━━◀") and on_top.count("▶") == 1
+  expect player.press(right.repeat(5)).contains("▶━━━━ E ━━━━◀")
+
+  screen = player.screen_after(left + each(down, "k", "\r", " ", "c"))
+  expect read_face(screen, all_drawers[15]).1.reverse and screen.text().count("◀") == 1
+  expect screen.text().contains("9 looks left")
+}
+
+test "chalking leaves the message alone, and c puts the chalk down and calls a customer" {
+  var player = in_workshop_7()
+  _ = player.open_shop()
+  _ = player.pull_named("E4")
+  before = story_lines(player.pull_named("C1"))
+  chalked = player.screen_after("mks")
+  expect chalked.text().count("any") == 5 and front(chalked, "C1") == "╺ bought ━╸"
+  expect story_lines(chalked.text()) == before
+  expect before[0] == "Nobody is waiting, so C1 stays shut."
+
+  called = player.screen_after("c")
+  lines = story_lines(called.text())
+  expect lines[0].starts_with("The clockmaker") and lines[2].starts_with("Find: dip pen")
+  expect front(called, "C1") == "╺ bought ━╸"
+
+  marks = copy player.state.chalk.marks
+  expect player.press("m").contains("Filter:        bone") and player.state.chalk.marks == marks
+}
+
+test "the chalk stays in hand while the letter is read" {
+  var player = in_workshop_7()
+  screen = player.screen_after("km?ux\r")
+  expect screen.text().contains("Chalk in hand") and front(screen, "A1") == "╺━ bone ━━╸"
+}
