@@ -1,6 +1,6 @@
 // Draws the row of cabinets.
 import extra/term_ui as ui
-import extra/tui { Frame, Style }
+import extra/tui { Color, Frame, Style }
 import ./app { App }
 import ./chalk { Mark, Place }
 import ./filing { Drawer, Slot, side }
@@ -17,6 +17,7 @@ const open_face = Style { color: :numbered(250), background: :numbered(235) }
 const partly_matching_face = Style { ..open_face, color: :numbered(220) }
 const matching_face = Style { color: :numbered(231), background: :numbered(28), bold: true }
 const pointer = Style { bold: true }
+const flag_color = Color.numbered(210)
 
 // With room to spare there's a rail between drawers, and otherwise an underline parts them.
 pub fn show(state: App, has_rails: Bool) {
@@ -46,6 +47,11 @@ fn shown_mark(state: App, place: Place) -> Mark? {
   }
 
   state.chalk.mark(place)
+}
+
+fn is_flagged(state: App, place: Place) -> Bool {
+  mark = shown_mark(state, place) else return false
+  mark.is_contradicted(state.game, place)
 }
 
 // What's written on a cabinet's top and base. The labels only go on when the game is over.
@@ -108,7 +114,13 @@ fn draw_front(
     frame.put(left, top, if place is :top(_) { "┏{text}┓" } else { "┃{text}┃" }, carcass)
   }
 
-  frame.put(left + 1, top, text, Style { ..style, reverse: is_selected })
+  front = Style { ..style, reverse: is_selected }
+  if not is_flagged(state, place) { return frame.put(left + 1, top, text, front) }
+
+  // The longest marks fill a top, so its flag takes the corner. A drawer's ends its face.
+  flagged = Style { ..front, color: flag_color, bold: true }
+  frame.put(left + 1, top, text, flagged)
+  frame.put(left + face_width + if place is :top(_) { 1 } else { 0 }, top, "✗", flagged)
 }
 
 // A shut drawer shows its handle, and an opened one a dot for each thing in it, unless it shows a

@@ -8,8 +8,18 @@ pub data Mark { feature: Feature, value: Value }
 
 pub fn Mark.label(self) -> Str { @feature.label(@value) }
 
+fn Mark.fits(self, item: Item) -> Bool { item.value(@feature) == @value }
+
 // Somewhere that can bear a mark.
 pub type Place = top(Slot) | drawer(Drawer)
+
+// A mark on a top speaks for all of its cabinet's drawers.
+fn Place.covers(self, drawer: Drawer) -> Bool {
+  match self {
+    :top(cabinet) => drawer.cabinet == cabinet
+    :drawer(own) => drawer == own
+  }
+}
 
 pub type Chalk { pub readonly marks: Map<Place, Mark> = Map() }
 
@@ -32,6 +42,15 @@ pub fn Chalk.write(edit self, game: Game, place: Place, feature: Feature, step: 
 }
 
 pub fn Chalk.rub_out(edit self, place: Place) { _ = @marks.swap_remove(place) }
+
+// Whether the player has seen a thing there that lacks the mark's value.
+pub fn Mark.is_contradicted(self, game: Game, place: Place) -> Bool {
+  game.opened.any(drawer => {
+    place.covers(drawer)
+      and game.seen_in(drawer) is some(contents)
+      and contents.any(item => not @fits(item))
+  })
+}
 
 // The first thing in the drawer, or for a top, in the cabinet's topmost opened drawer.
 fn first_seen(game: Game, place: Place) -> Item? {

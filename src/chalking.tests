@@ -21,6 +21,20 @@ fn front(screen: Frame, name: Str) -> Text {
   chars.map(char => "{char}").join("").trim()
 }
 
+// The drawers and tops that bear a flag, without color.
+fn flagged(screen: Frame) -> List<Text> {
+  var names = List<Text>()
+  for cabinet in ["A", "B", "C", "D", "E"] {
+    for row in ["", "1", "2", "3", "4", "5"] {
+      (across, down_to) = position(cabinet + row)
+      line = screen.text().lines()[2 + down_to].char_list()
+      if line[4 + 15 * across..17 + 15 * across].has('✗') { names.push(cabinet + row) }
+    }
+  }
+
+  names
+}
+
 fn walk_to(edit player: Player, name: Str) {
   (cabinet, row) = position(name)
   _ = player.press(player.way_to(cabinet, row))
@@ -95,4 +109,62 @@ test "the chalk stays in hand while the letter is read" {
   var player = in_workshop_7()
   screen = player.screen_after("km?ux\r")
   expect screen.text().contains("Chalk in hand") and front(screen, "A1") == "╺━ bone ━━╸"
+}
+
+test "a top is flagged by anything that's been seen in its cabinet" {
+  var player = in_workshop_7()
+  expect front(player.screen_after("\rks"), "A1") == "▪  gift   ▪"
+  for (keys, top, is_flagged) in [
+    ("{up}m", "A steel", false),
+    ("m", "A wood", true),
+    ("s", "A gift", false),
+  ] {
+    screen = player.screen_after("{keys}")
+    expect read_tops(screen)[0] == top and flagged(screen).has("A") == is_flagged
+  }
+
+  expect player.press("k").contains("▶▪  gift   ▪◀")
+  screen = player.screen_after("{down}\r")
+  expect read_tops(screen)[0] == "A gift" and flagged(screen) == ["A"]
+}
+
+test "opening a drawer flags its mark, which gives way to the filter" {
+  var player = in_workshop_7(), unmarked = in_workshop_7()
+  expect flagged(chalk_up(edit player, [("C1", "bone"), ("C2", "gift")])).is_empty()
+  expect player.pull_named("C1").contains("9 looks left")
+  opened = player.screen_after("")
+  expect front(opened, "C1") == "▪  bone   ✗" and flagged(opened) == ["C1"]
+
+  _ = unmarked.pull_named("C1")
+  filtered = player.screen_after("m")
+  expect filtered.text().contains("Filter:        brass") and flagged(filtered).is_empty()
+  expect read_face(filtered, all_drawers[10])
+    == read_face(unmarked.screen_after("m"), all_drawers[10])
+  expect read_face(filtered, all_drawers[11]) == read_face(opened, all_drawers[11])
+  expect front(filtered, "C2") == "╺━ gift ━━╸"
+  expect player.screen_after("x").runs() == opened.runs()
+}
+
+test "the longest marks show in full beside their flags" {
+  var player = in_workshop_7()
+  _ = player.pull_named("B1")
+  screen = chalk_up(edit player, [("B1", "fastening"), ("B", "fastening"), ("C1", "measuring")])
+  expect front(screen, "B") == "B fastening" and front(screen, "B1") == "▪fastening✗"
+  expect front(screen, "C1") == "╺measuring╸" and flagged(screen) == ["B", "B1"]
+}
+
+test "no mark is cut short, whether it's on a top or a drawer, selected or flagged" {
+  feature = each(Feature.all)
+  var player = in_workshop_7()
+  _ = player.pull_named("E1")
+  _ = player.press("k")
+  for label in feature.labels {
+    for name in ["E", "E1", "E2"] {
+      write(edit player, name, label)
+      for keys in ["", left] {
+        words = front(player.screen_after(keys), name)
+        expect words.contains(if name == "E" { "E {label}" } else { "{label}" })
+      }
+    }
+  }
 }
