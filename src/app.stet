@@ -1,5 +1,5 @@
 // A game, and where the player is in it. This module knows nothing about the screen.
-import ./chalk { Chalk, Place }
+import ./chalk { Chalk, Place, Tally }
 import ./filing { Drawer, Slot }
 import ./game { Game, Outcome }
 import ./items { Feature, Item }
@@ -104,6 +104,7 @@ pub fn App.move_on(edit self) {
 
   @put_down_chalk()
   if not @game.can_move_on() { return }
+  if @game.stage is :browsing { @chalk.keep_early_marks() }
   @game.move_on()
   @last_pull = none
   @clear_filter()
@@ -149,6 +150,12 @@ pub fn App.write_mark(edit self, feature: Feature, step: i8) {
 
 pub fn App.rub_out_mark(edit self) {
   if @is_holding_chalk { @chalk.rub_out(@selected()) }
+}
+
+// The chalk is judged once the day is over, if it was used.
+pub fn App.chalk_tally(self) -> Tally? {
+  system = try @game.revealed_system()
+  if @chalk.is_used { @chalk.tally(system) } else { none }
 }
 
 // A claim can't call a method that edits, so the claims above call these.

@@ -1,5 +1,5 @@
 // The player's guesses, chalked on the drawers and on the cabinets' tops.
-import ./filing { Drawer, Slot, side }
+import ./filing { Drawer, Slot, System, side }
 import ./game { Game }
 import ./items { Feature, Item, Value, value_count }
 
@@ -13,6 +13,9 @@ fn Mark.fits(self, item: Item) -> Bool { item.value(@feature) == @value }
 // Somewhere that can bear a mark.
 pub type Place = top(Slot) | drawer(Drawer)
 
+pub const all_places: List<Place> = List.filled_by(side, cabinet => Place.top(cabinet))
+  + filing.all_drawers.map(drawer => Place.drawer(drawer))
+
 // A mark on a top speaks for all of its cabinet's drawers.
 fn Place.covers(self, drawer: Drawer) -> Bool {
   match self {
@@ -21,7 +24,16 @@ fn Place.covers(self, drawer: Drawer) -> Bool {
   }
 }
 
-pub type Chalk { pub readonly marks: Map<Place, Mark> = Map() }
+pub type Chalk {
+  pub readonly marks: Map<Place, Mark> = Map(),
+  // The marks as they stood when the first customer was called.
+  pub readonly early_marks: Map<Place, Mark> = Map(),
+  // A mark has been written, even if it's since been rubbed out.
+  pub readonly is_used: Bool = false,
+}
+
+// How many marks are right, and how many were when the first customer was called.
+pub data Tally { right: Size, right_early: Size }
 
 pub fn Chalk.new() -> Chalk { Chalk {} }
 
@@ -39,9 +51,31 @@ pub fn Chalk.write(edit self, game: Game, place: Place, feature: Feature, step: 
   }
 
   @marks[place] = Mark { feature, value }
+  @is_used = true
 }
 
 pub fn Chalk.rub_out(edit self, place: Place) { _ = @marks.swap_remove(place) }
+
+pub fn Chalk.keep_early_marks(edit self) { @early_marks = @marks }
+
+pub fn Chalk.tally(self, system: System) -> Tally {
+  Tally { right: count_right(@marks, system), right_early: count_right(@early_marks, system) }
+}
+
+fn count_right(marks: Map<Place, Mark>, system: System) -> Size {
+  all_places.count(place => marks.get(place) is some(mark) and mark.is_right(system, place))
+}
+
+// Only his label is right, though a cabinet's is also true of everything in each of its drawers.
+pub fn Mark.is_right(self, system: System, place: Place) -> Bool {
+  self == match place {
+    :top(cabinet) => Mark { feature: system.cabinets_by, value: system.cabinet_value(cabinet) }
+    :drawer(drawer) => Mark {
+      feature: system.drawers_by[drawer.cabinet],
+      value: system.drawer_value(drawer),
+    }
+  }
+}
 
 // Whether the player has seen a thing there that lacks the mark's value.
 pub fn Mark.is_contradicted(self, game: Game, place: Place) -> Bool {

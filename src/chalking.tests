@@ -168,3 +168,87 @@ test "no mark is cut short, whether it's on a top or a drawer, selected or flagg
     }
   }
 }
+
+// The first two cabinets have been opened, and nobody has been called.
+fn after_ten_looks() -> Player {
+  var player = in_workshop_7()
+  for drawer in all_drawers[..10] { _ = player.pull(drawer) }
+  player
+}
+
+// Returns the last screen.
+fn serve_everyone(edit player: Player) -> Text {
+  player.serve("E4 D4 E1 C2 E3 D3")
+  player.press("")
+}
+
+test "his whole system, chalked before the first customer, is 30 of 30" {
+  var player = after_ten_looks()
+  sources = ["gift", "found", "homemade", "inherited", "bought"]
+  lengths = ["12 in", "9 in", "6 in", "4 in", "2 in"]
+  uses = ["fastening", "marking", "holding", "measuring", "shaping"]
+  for (cabinet, top, labels) in [
+    ("A", "steel", sources),
+    ("B", "wood", lengths),
+    ("C", "brass", sources),
+    ("D", "bone", lengths),
+    ("E", "leather", uses),
+  ] {
+    _ = chalk_up(edit player, [(cabinet, top)])
+    for row, label in labels { _ = chalk_up(edit player, [("{cabinet}{row + 1}", label)]) }
+  }
+
+  _ = player.press("c")
+  lines = serve_everyone(edit player).lines()[8..12].map(line => "{line.trim()}")
+  expect lines[0].starts_with("You scored 18 out of 18") and lines[1].starts_with("He sends word")
+  expect lines[2] == "Your chalk: 30 of 30 right, and 30 before the first customer."
+  expect lines[3] == "Press n for a new workshop, or q to quit."
+}
+
+// Five marks were written before the first customer, and three places changed while he waited.
+fn at_end_with_mixed_marks() -> Player {
+  var player = after_ten_looks()
+  early = [("A", "steel"), ("A1", "steel"), ("C1", "gift"), ("C2", "found"), ("E5", "new")]
+  expect flagged(chalk_up(edit player, early)).is_empty()
+  expect player.press("ck").contains("The doctor comes in.")
+  write(edit player, "E", "leather")
+  write(edit player, "E4", "measuring")
+  walk_to(edit player, "C1")
+  _ = player.press("xk")
+  _ = serve_everyone(edit player)
+  player
+}
+
+test "the marks are counted as they stood at closing, and at the first call" {
+  var player = at_end_with_mixed_marks()
+  expect player.press("").contains("Your chalk: 4 of 30 right, and 3 before the first customer.")
+}
+
+test "a call that comes too soon doesn't count as the first, and nor does a later one" {
+  var player = in_workshop_7()
+  _ = player.press("c")
+  _ = chalk_up(edit player, [("A", "steel")])
+  _ = player.open_shop()
+  _ = chalk_up(edit player, [("B", "wood")])
+  player.serve("E4 D4 E1 C2 E3")
+  _ = player.pull_named("D3")
+  _ = player.press("k")
+  write(edit player, "C", "brass")
+  expect player.press("c").contains("Your chalk: 3 of 30 right, and 1 before the first customer.")
+}
+
+test "a mark that was rubbed out is enough to have the chalk judged" {
+  var player = after_ten_looks()
+  _ = player.press(each("kmxc", "ckmxk"))
+  expect serve_everyone(edit player)
+    .contains("Your chalk: 0 of 30 right, and 0 before the first customer.")
+}
+
+test "if no mark was written, the end says nothing of chalk, and k does nothing there" {
+  var player = after_ten_looks()
+  _ = player.press(each("kk", "kxk") + "c")
+  _ = serve_everyone(edit player)
+  before = player.screen_after("m")
+  expect not before.text().contains("Your chalk") and not before.text().contains("k chalk")
+  expect player.screen_after("k").runs() == before.runs()
+}

@@ -1,5 +1,6 @@
 // What the game says to the player.
 import ./app { App }
+import ./chalk { Tally }
 import ./filing { Drawer }
 import ./game { Game, customer_count, points_per_find }
 
@@ -94,6 +95,11 @@ fn ending(played: Game) -> [Line; 2] {
     },
     Line { text: "He sends word: \"{verdict(best - played.score())}\"", mood: :good },
   ]
+}
+
+pub fn chalk_line(tally: Tally) -> Text {
+  places = chalk.all_places.size
+  "Your chalk: {tally.right} of {places} right, and {tally.right_early} before the first customer."
 }
 
 // The line that follows the narration once the day is over.

@@ -132,8 +132,13 @@ table mood_style(mood: Mood) -> Style {
 
 // The request lines up with the notebook's columns, to be compared with what's below it.
 fn narration(state: App) {
-  ui.column(height: :fixed(3), () => {
+  tally = state.chalk_tally()
+  ui.column(height: :fixed(if tally is none { 3 } else { 4 }), () => {
     for line in story.narration(state) { ui.label(line.text, style: mood_style(line.mood)) }
+    if tally is some(counts) {
+      ui.label(story.chalk_line(counts), style: Style { bold: true })
+    }
+
     match state.game.stage {
       :searching(item) => notebook_view.item_row("Find:", item, bold: true)
       :served(item) => notebook_view.item_row("Found", item, bold: false)
