@@ -1,6 +1,6 @@
 // A game, and where the player is in it. This module knows nothing about the screen.
 import ./chalk { Chalk, Place, Tally }
-import ./filing { Drawer, Slot }
+import ./filing { Drawer, Slot, System }
 import ./game { Game, Outcome }
 import ./items { Feature, Item }
 import ./notebook { Filter }
@@ -20,6 +20,8 @@ pub type App {
   pub readonly is_holding_chalk: Bool = false,
   // The top of the cursor's cabinet is selected, and the cursor waits on the drawer below it.
   pub readonly is_on_top: Bool = false,
+  // At the end, the player's marks show in place of his labels.
+  pub readonly is_reviewing_chalk: Bool = false,
 }
   // A game keeps its workshop, and nothing here swaps in another before the day is over.
   claim every method {
@@ -156,6 +158,16 @@ pub fn App.rub_out_mark(edit self) {
 pub fn App.chalk_tally(self) -> Tally? {
   system = try @game.revealed_system()
   if @chalk.is_used { @chalk.tally(system) } else { none }
+}
+
+// Swaps between his labels and the player's marks, once those have been judged.
+pub fn App.swap_labels(edit self) {
+  if @chalk_tally() is not none { @is_reviewing_chalk = not @is_reviewing_chalk }
+}
+
+// His system, while its labels are on the cabinets.
+pub fn App.shown_system(self) -> System? {
+  if @is_reviewing_chalk { none } else { @game.revealed_system() }
 }
 
 // A claim can't call a method that edits, so the claims above call these.

@@ -41,7 +41,7 @@ pub fn show(state: App, has_rails: Bool) {
 
 // The mark that a place shows. It gives way to his labels, and on an opened drawer to the filter.
 fn shown_mark(state: App, place: Place) -> Mark? {
-  if state.game.stage is :over { return none }
+  if state.shown_system() is not none { return none }
   if place is :drawer(drawer) and state.game.opened.has(drawer) and state.filter.is_set() {
     return none
   }
@@ -49,15 +49,19 @@ fn shown_mark(state: App, place: Place) -> Mark? {
   state.chalk.mark(place)
 }
 
+// During the day only what's been seen can flag a mark, and at the end his system does.
 fn is_flagged(state: App, place: Place) -> Bool {
   mark = shown_mark(state, place) else return false
-  mark.is_contradicted(state.game, place)
+  match state.game.revealed_system() {
+    none => mark.is_contradicted(state.game, place)
+    some(system) => not mark.is_right(system, place)
+  }
 }
 
 // What's written on a cabinet's top and base. The labels only go on when the game is over.
 fn plates(state: App, cabinet: Slot) -> (Text, Text) {
   // At the end, a top has the letter under which the notebook lists its things, and their label.
-  claim if state.game.revealed_system() is some(system) {
+  claim if state.game.revealed_system() is some(system) and not state.is_reviewing_chalk {
     result.1 == "by {system.drawers_by[cabinet].title.lower_ascii()}" and every item: Item {
       if system.place(item).cabinet == cabinet {
         result.0 == "{system.place(item).name()[..1]} {item.label(system.cabinets_by)}"
@@ -72,7 +76,7 @@ fn plates(state: App, cabinet: Slot) -> (Text, Text) {
 
   name = filing.cabinet_name(cabinet)
   if shown_mark(state, :top(cabinet)) is some(mark) { return ("{name} {mark.label()}", "") }
-  system = state.game.revealed_system() else return (name, "")
+  system = state.shown_system() else return (name, "")
   label = system.cabinets_by.label(system.cabinet_value(cabinet))
   ("{name} {label}", "by {system.drawers_by[cabinet].title.lower_ascii()}")
 }
@@ -135,7 +139,7 @@ fn face(state: App, drawer: Drawer) -> (Text, Style) {
   }
 
   // Then its label is true of anything that belongs in it.
-  claim if state.game.revealed_system() is some(system) {
+  claim if state.game.revealed_system() is some(system) and not state.is_reviewing_chalk {
     every item: Item {
       if system.puts(item, drawer) { result.0 == item.label(system.drawers_by[drawer.cabinet]) }
     }
@@ -163,7 +167,7 @@ fn face_text(state: App, drawer: Drawer) -> Text {
     return marked_face(mark, is_opened: state.game.opened.has(drawer))
   }
 
-  if state.game.revealed_system() is some(system) {
+  if state.shown_system() is some(system) {
     return system.drawers_by[drawer.cabinet].label(system.drawer_value(drawer))
   }
 

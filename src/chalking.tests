@@ -252,3 +252,41 @@ test "if no mark was written, the end says nothing of chalk, and k does nothing 
   expect not before.text().contains("Your chalk") and not before.text().contains("k chalk")
   expect player.screen_after("k").runs() == before.runs()
 }
+
+test "at the end, k swaps his labels for the marks, and flags each that isn't right" {
+  var player = at_end_with_mixed_marks()
+  labels = player.screen_after("")
+  expect labels.text().contains("His system is shown above.") and flagged(labels).is_empty()
+
+  marks = player.screen_after("k")
+  expect story_lines(marks.text())[0].ends_with(" Your chalk is shown above.")
+  expect read_tops(marks) == ["A steel", "B", "C", "D", "E leather"]
+  expect flagged(marks) == ["A1", "E5"] and not marks.text().contains("by source")
+  expect ["A1", "A3", "C1", "C2", "E5"].map(name => front(marks, name))
+    == ["▪  steel  ✗", "▪ ▪ ▪ ▪ ▪", "╺━╸", "▪  found  ▪", "╺━━ new ━━✗"]
+  expect player.screen_after("k").runs() == labels.runs()
+}
+
+test "while the marks show, the other keys work as usual and change none" {
+  var player = at_end_with_mixed_marks()
+  _ = player.press("k")
+  marks = copy player.state.chalk.marks
+  expect player.pull_named("E5").contains("The day is over, so E5 stays shut.")
+
+  walk_to(edit player, "A1")
+  filtered = player.screen_after("{up}m")
+  expect front(filtered, "A1") == "● ● ● ● ●" and flagged(filtered) == ["E5"]
+
+  swapped = player.press("kk")
+  expect swapped == filtered.text() and swapped.contains("E5 stays shut")
+  expect flagged(player.screen_after("x")) == ["A1", "E5"] and player.state.chalk.marks == marks
+}
+
+test "a new game starts with no marks" {
+  var player = at_end_with_mixed_marks()
+  screen = player.screen_after(each("n", "kn"))
+  expect screen.text().count("╺━╸") == 25 and read_tops(screen) == ["A", "B", "C", "D", "E"]
+
+  _ = player.open_shop()
+  expect not player.serve_everyone().contains("Your chalk")
+}

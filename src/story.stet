@@ -2,7 +2,7 @@
 import ./app { App }
 import ./chalk { Tally }
 import ./filing { Drawer }
-import ./game { Game, customer_count, points_per_find }
+import ./game { customer_count, points_per_find }
 
 pub type Mood = plain | good | bad
 
@@ -28,7 +28,7 @@ pub fn narration(state: App) -> [Line; 2] {
     :browsing => browsing(state)
     :searching(_) => searching(state)
     :served(item) => served(state, item.name())
-    :over => ending(state.game)
+    :over => ending(state)
   }
 }
 
@@ -86,12 +86,14 @@ fn served(state: App, item_name: Str) -> [Line; 2] {
   [event, Line { text: advice }]
 }
 
-fn ending(played: Game) -> [Line; 2] {
+fn ending(state: App) -> [Line; 2] {
+  played = state.game
+  shown = if state.is_reviewing_chalk { "Your chalk" } else { "His system" }
   best = customer_count * points_per_find
   mistakes = played.wrong_drawers.with_noun("wrong drawer", "wrong drawers")
   [
     Line {
-      text: "You scored {played.score()} out of {best}, with {mistakes}. His system is shown above.",
+      text: "You scored {played.score()} out of {best}, with {mistakes}. {shown} is shown above.",
     },
     Line { text: "He sends word: \"{verdict(best - played.score())}\"", mood: :good },
   ]

@@ -55,10 +55,14 @@ fn play(edit state: App, rows: Size) {
 }
 
 fn usual_keys(state: App) {
-  keys = if state.game.stage is :over {
-    "m u l w s filter  x clear  n new game"
-  } else {
+  keys = if state.game.stage is not :over {
     "mulws filter  x clear  k chalk  c call"
+  } else if state.is_reviewing_chalk {
+    "mulws filter  x clear  k labels  n new"
+  } else if state.chalk.is_used {
+    "mulws filter  x clear  k chalk  n new"
+  } else {
+    "m u l w s filter  x clear  n new game"
   }
 
   ui.label("←↑↓→ move  Enter open  {keys}  ? help  q quit", style: muted)
@@ -86,7 +90,10 @@ fn handle_keys(edit state: App) {
 
 fn handle_usual_keys(edit state: App) {
   if ui.is_pressed(:enter) or ui.is_pressed(:char(' ')) { state.pull() }
-  if ui.is_pressed(:char('k')) { state.take_up_chalk() }
+  if ui.is_pressed(:char('k')) {
+    if state.game.stage is :over { state.swap_labels() } else { state.take_up_chalk() }
+  }
+
   if ui.is_pressed(:char('x')) { state.clear_filter() }
   if pressed_feature() is some((feature, step)) { state.turn_filter(feature, step) }
 }

@@ -211,7 +211,7 @@ test "while a customer waits, one press filters by their request" {
 }
 
 // Serves everyone on the first try, and closes up.
-fn Player.serve_everyone(edit self) -> Text {
+pub fn Player.serve_everyone(edit self) -> Text {
   for _ in 0..6 {
     _ = @pull(@right_drawer())
     _ = @press("c")
