@@ -15,12 +15,32 @@ It needs a terminal of at least 80 columns and 22 rows.
 | Arrows, Enter or Space | Choose a drawer, and open it |
 | `m` `u` `l` `w` `s` | Filter what you've seen by material, use, length, wear or source. Press again for the next value, or with Shift for the one before. Drawers light up where things match |
 | `x` | Clear the filter |
+| `k` | Take up the chalk. At the end, swap between his labels and your marks, if you wrote any |
 | `c` | Call a customer, once your looks are used |
 | `n` | Start a new game, once this one is over |
 | `?`, `q` | Read the carpenter's letter, or quit |
 
 One feature sorts the cabinets, and within each cabinet another sorts the drawers. Wherever he sorts
 by the same feature he keeps the same order, so one cabinet can give away another.
+
+## The chalk
+Each drawer and each cabinet's top can bear one mark, such as "gift" or "9 in". Chalk costs nothing.
+While you hold it, the keys change:
+
+| Key | What it does |
+|-|-|
+| Arrows | Choose a drawer. Up from row 1 goes to the cabinets' tops |
+| `m` `u` `l` `w` `s` | Write a material, use, length, wear or source, beginning with one that you've seen there. Press again for the next value, or with Shift for the one before |
+| `x` | Rub out the mark |
+| `k`, Enter or Space | Put the chalk down. So does `c`, which then works as usual |
+
+    ╺━ gift ━━╸   a shut drawer
+    ▪  gift   ▪   an opened one
+    ▪  bone   ✗   flagged: you've seen a thing there that isn't bone
+
+If you wrote any mark, the end says how many of the 30 are right, and how many were when you called
+the first customer. Only his label for that place is right, so "steel" on a drawer of the steel cabinet
+isn't, and nor is a blank. Press `k` there to see your marks, with a flag on each that isn't right.
 
 ## What's proved
 These hold in every workshop, whatever the player does.

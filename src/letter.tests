@@ -45,9 +45,21 @@ const promises = [
   "Then 6 customers will want things you haven't seen",
   "A find earns 3 points, and a wrong drawer costs 1",
   "Reopening is free",
+  // chalking.tests.
+  "Chalk your guesses on drawers and cabinet tops",
+  // `is_flagged`.
+  "A guess gets a ✗ once you see a thing there that doesn't fit",
+  // `App.chalk_tally`.
+  "I'll judge them at the end",
 ]
 
 test "the letter says just what's proved or tested" {
   sentences = paragraphs.join(" ").trim_suffix(".").split('.').map(part => "{part.trim()}")
   expect sentences == promises.map(promise => "{promise}")
+}
+
+test "the whole letter, with its keys, shows in the smallest window" {
+  words = letter_as_read()
+  expect words.contains(paragraphs.join(" "))
+  expect words.contains(keys.map(((key, action)) => "{key} {action}").join(" "))
 }
