@@ -1,6 +1,6 @@
 // Plays whole games from the keyboard, and compares each screen with a plain model of what
 // README.md and NOTES.md say. The model is told what's in the drawers at the start, and what each
-// customer asks for. It keeps its own cursor, filter and score.
+// customer asks for. It keeps its own cursor, filter, score and marks.
 import random { Rng }
 import extra/tui { Frame }
 import ./filing { Drawer, all_drawers }
@@ -9,6 +9,9 @@ import ./items { Feature, Item, Value }
 import ./view { down, left, read_cells, read_face, right, sit_down, up }
 
 type Phase = looking | waiting(Item) | served(Item) | closed
+
+// A drawer's cabinet and row, or with a row of -1, a cabinet's top.
+type Spot = (Int, Int)
 
 type Model {
   contents: Map<Drawer, List<Item>>,
@@ -22,12 +25,31 @@ type Model {
   news: Text = "Nothing is labeled",
   // The drawer that the game should say stays shut, once the customers have begun to come.
   stuck: Text? = none,
+  // Where the chalk is, while it's in hand.
+  chalk_at: Spot? = none,
+  // Each mark, as the word that it reads.
+  words: Map<Spot, Text> = Map(),
+  has_written: Bool = false,
+  right_at_first_call: Int = 0,
+  shows_marks_at_end: Bool = false,
 }
 
 const filter_keys = ["m", "u", "l", "w", "s"]
 
 // `request` is what the game says is wanted after this key.
 fn Model.press(edit self, key: Str, request: Item?) {
+  if @chalk_at is some(spot) {
+    @press_with_chalk(key, spot)
+    if key != "c" { return }
+  }
+
+  if key == "k" and @phase is :closed {
+    @shows_marks_at_end = @has_written and not @shows_marks_at_end
+  } else if key == "k" {
+    @chalk_at = (@cursor.cabinet, @cursor.row)
+    @filter.clear()
+  }
+
   if key == left { @cursor.cabinet = max(@cursor.cabinet - 1, 0) }
   if key == right { @cursor.cabinet = min(@cursor.cabinet + 1, 4) }
   if key == up { @cursor.row = max(@cursor.row - 1, 0) }
@@ -39,6 +61,66 @@ fn Model.press(edit self, key: Str, request: Item?) {
     @turn(Feature.all[index], is_forward: filter_keys.has(key))
   }
 }
+
+fn Model.press_with_chalk(edit self, key: Str, spot: Spot) {
+  var cabinet = spot.0, row = spot.1
+  if key == left { cabinet = max(cabinet - 1, 0) }
+  if key == right { cabinet = min(cabinet + 1, 4) }
+  if key == up { row = max(row - 1, -1) }
+  if key == down { row = min(row + 1, 4) }
+  @cursor = Drawer { cabinet, row: max(row, 0) }
+  @chalk_at = if key is "k" | "\r" | " " | "c" { none } else { (cabinet, row) }
+
+  if key == "x" { _ = @words.swap_remove(spot) }
+  if filter_keys.find(key.lower_ascii()) is some(index) {
+    @write(spot, Feature.all[index], is_forward: filter_keys.has(key))
+  }
+}
+
+fn Model.write(edit self, spot: Spot, feature: Feature, is_forward: Bool) {
+  var ring = feature.labels.map(label => "{label}")
+  if not is_forward { ring.reverse() }
+  @words[spot] = if @words.get(spot) is some(word) and ring.find(word) is some(position) {
+    ring[(position + 1) % 5]
+  } else if @things_at(spot, only_seen: true).first() is some(item) {
+    "{item.label(feature)}"
+  } else {
+    "{["bone", "fastening", "2 in", "new", "bought"][Int(feature)]}"
+  }
+
+  @has_written = true
+}
+
+// From the top down.
+fn Model.things_at(self, spot: Spot, only_seen: Bool) -> List<Item> {
+  all_drawers
+    .filter(drawer => drawer.cabinet == spot.0 and (spot.1 == -1 or drawer.row == spot.1))
+    .filter(drawer => @opened.has(drawer) or not only_seen)
+    .flat_map(drawer => copy @contents[drawer])
+}
+
+fn all_are(things: [Item], word: Str) -> Bool {
+  things.all(item => Feature.all.any(feature => item.label(feature) == word))
+}
+
+// His label is found from the things alone. For a top it's what the whole cabinet has in common,
+// and for a drawer it's the other thing that the drawer has in common.
+fn Model.is_his_label(self, spot: Spot, word: Str) -> Bool {
+  is_cabinets = all_are(@things_at((spot.0, -1), only_seen: false), word)
+  if spot.1 == -1 { return is_cabinets }
+  all_are(@things_at(spot, only_seen: false), word) and not is_cabinets
+}
+
+fn Model.right_marks(self) -> Int { @words.count((spot, word) => @is_his_label(spot, word)) }
+
+fn Model.is_flagged(self, spot: Spot, word: Str) -> Bool {
+  if @phase is :closed { return not @is_his_label(spot, word) }
+  not all_are(@things_at(spot, only_seen: true), word)
+}
+
+fn Model.selected(self) -> Spot { @chalk_at else (@cursor.cabinet, @cursor.row) }
+
+fn Model.shows_his_labels(self) -> Bool { @phase is :closed and not @shows_marks_at_end }
 
 fn name_of(drawer: Drawer) -> Text { "{Char(u8('A' + drawer.cabinet))}{drawer.row + 1}" }
 
@@ -72,6 +154,7 @@ fn Model.pull(edit self) {
 
 fn Model.call_customer(edit self, request: Item?) {
   if @phase is :waiting(_) | :closed or @opened.size < 10 { return }
+  if @phase is :looking { @right_at_first_call = @right_marks() }
   @stuck = none
   @filter.clear()
   if @finds == 6 or @opened.size == 25 {
@@ -130,8 +213,16 @@ fn Model.expect_screen(self, screen: Frame) {
   })
 
   @expect_cabinets(screen)
+  @expect_tops(lines[1])
   below_cabinets = if screen.rows >= 32 { 12 } else { 8 }
-  expect lines[below_cabinets + 2] == match @phase {
+  var story_end = below_cabinets + 2
+  if @phase is :closed and @has_written {
+    expect lines[story_end]
+      == "Your chalk: {@right_marks()} of 30 right, and {@right_at_first_call} before the first customer."
+    story_end += 1
+  }
+
+  expect lines[story_end] == match @phase {
     :looking => ""
     :waiting(item) => item_row("Find:", item)
     :served(item) => item_row("Found", item)
@@ -143,14 +234,27 @@ fn Model.expect_screen(self, screen: Frame) {
   }
 
   @expect_story(lines[below_cabinets], lines[below_cabinets + 1])
-  @expect_notebook(lines[below_cabinets + 3..screen.rows - 1])
+  keys = @key_lines()
+  @expect_notebook(lines[story_end + 1..screen.rows - keys.size])
+  expect lines[screen.rows - keys.size..screen.rows] == keys
+}
 
-  expect lines[screen.rows - 1]
-    == if @phase is :closed {
-      "←↑↓→ move  Enter open  m u l w s filter  x clear  n new game  ? help  q quit"
-    } else {
-      "←↑↓→ move  Enter open  mulws filter  x clear  k chalk  c call  ? help  q quit"
-    }
+fn Model.key_lines(self) -> List<Text> {
+  if @chalk_at is not none {
+    return [
+      " Chalk in hand   m u l w s write or step on  M U L W S step back  x rub out",
+      "←↑↓→ move, up to the tops  k, Enter or Space put down  c call  ? help  q quit",
+    ]
+  }
+
+  middle = match @phase {
+    :closed if @shows_marks_at_end => "mulws filter  x clear  k labels  n new"
+    :closed if @has_written => "mulws filter  x clear  k chalk  n new"
+    :closed => "m u l w s filter  x clear  n new game"
+    else => "mulws filter  x clear  k chalk  c call"
+  }
+
+  ["←↑↓→ move  Enter open  {middle}  ? help  q quit"]
 }
 
 fn Model.expect_story(self, event: Str, advice: Str) {
@@ -174,7 +278,11 @@ fn Model.expect_story(self, event: Str, advice: Str) {
         }
       )
     }
-    :closed => expect event.starts_with("You scored {@score()} out of 18, with {@mistakes} wrong")
+    :closed => {
+      shown = if @shows_marks_at_end { "Your chalk" } else { "His system" }
+      expect event.starts_with("You scored {@score()} out of 18, with {@mistakes} wrong")
+      expect event.ends_with(" {shown} is shown above.")
+    }
   }
 }
 
@@ -213,7 +321,7 @@ fn Model.expect_notebook(self, lines: [Text]) {
       "↑"
     } else if item == shown.last() and item != matches.last() {
       "↓"
-    } else if item == shown.first() and drawer == @cursor {
+    } else if item == shown.first() and (drawer.cabinet, drawer.row) == @selected() {
       "▶"
     } else {
       " "
@@ -235,10 +343,13 @@ fn Model.expect_cabinets(self, screen: Frame) {
     expect read_cells(screen, 2, 2 + spacing * row, 1).0 == "{row + 1}"
   }
 
-  expect read_cells(screen, 4 + 15 * @cursor.cabinet, 2 + spacing * @cursor.row, 1).0 == "▶"
+  selected = @selected()
+  line = if selected.1 == -1 { 1 } else { 2 + spacing * selected.1 }
+  expect read_cells(screen, 4 + 15 * selected.0, line, 1).0 == "▶"
   for drawer in all_drawers {
     (text, style) = read_face(screen, drawer)
-    expect style.reverse == (drawer == @cursor)
+    spot: Spot = (drawer.cabinet, drawer.row)
+    expect style.reverse == (spot == selected)
 
     is_open = @opened.has(drawer)
     expect (style.background == :numbered(94)) == not is_open
@@ -249,9 +360,35 @@ fn Model.expect_cabinets(self, screen: Frame) {
 
     expect (style.background == :numbered(28)) == (is_open and marks.all(mark => mark == "●"))
     expect (style.color == :numbered(220)) == (is_open and marks.has("●") and marks.has("·"))
-    if @phase is :closed { continue }  // Another test reads the labels.
+    if @shows_his_labels() {
+      expect @is_his_label(spot, text)
+    } else if @words.get(spot) is some(word) and (@filter.is_empty() or not is_open) {
+      (start, end) = if is_open { ("▪", "▪") } else { ("╺", "╸") }
+      inside =
+        text.strip_prefix(start)?.strip_suffix(if @is_flagged(spot, word) { "✗" } else { end })
+      expect inside?.replace("━", "").trim() == word
+    } else {
+      expect text == if is_open { marks.join(" ") } else { "╺━╸" }
+    }
+  }
+}
 
-    expect text == if is_open { marks.join(" ") } else { "╺━╸" }
+fn Model.expect_tops(self, line: Str) {
+  for cabinet, letter in ["A", "B", "C", "D", "E"] {
+    spot: Spot = (cabinet, -1)
+    cells = line.char_list()[3 + 15 * cabinet..16 + 15 * cabinet].map(char => "{char}")
+    text = cells[1..12].join("").replace("━", "").trim()
+    corner = if spot == @selected() { "◀" } else { "┓" }
+    if @shows_his_labels() {
+      expect text.starts_with("{letter} ")
+        and @is_his_label(spot, text[2..])
+        and cells[12] == corner
+    } else if @words.get(spot) is some(word) {
+      expect text == "{letter} {word}"
+      expect cells[12] == if @is_flagged(spot, word) { "✗" } else { corner }
+    } else {
+      expect text == letter and cells[12] == corner
+    }
   }
 }
 
@@ -278,15 +415,42 @@ fn Model.choose_keys(self, skill: F64, edit hand: Rng) -> List<Text> {
   keys_to_pull(@cursor, all_drawers[hand.below(25)])
 }
 
-// Returns the model as it is a few keys after the end of the game.
-fn expect_game_like_model(seed: Int, rows: Int, skill: F64) -> Model {
+// The presses that leave his label on this spot, where the chalk is.
+fn Model.keys_to_be_right(self, spot: Spot) -> List<Text> {
+  for key in filter_keys {
+    var trial = copy self
+    for presses in 1..=5 {
+      trial.press(key, none)
+      if trial.is_his_label(spot, trial.words[spot]) { return List.filled(presses, "{key}") }
+    }
+  }
+
+  panic("no key writes his label")
+}
+
+// A few keys for a player who likes the chalk, and is sometimes right.
+fn Model.choose_chalk_keys(self, edit hand: Rng) -> List<Text> {
+  spot = @chalk_at else return ["k"]
+  if hand.chance(0.25) { return @keys_to_be_right(spot) }
+  keys = [up, up, up, down, left, right, "x", "k", "m", "u", "l", "w", "s", "M", "U", "L", "W", "S"]
+  List.filled_by(1 + hand.below(4), _ => "{keys[hand.below(keys.size)]}")
+}
+
+// Returns the model as it is a few keys after the end of the game. `chalking` is the share of the
+// turns that go to the chalk.
+fn expect_game_like_model(seed: Int, rows: Int, skill: F64, chalking: F64? = none) -> Model {
   var player = sit_down(seed, size: (80, rows)), hand = random.stream(seed, 1), turns_after_end = 0
   var model = Model {
     contents: Map.of(all_drawers, drawer => (drawer, copy game.peek(player.state.game, drawer))),
   }
 
-  while turns_after_end < 5 {
-    keys = model.choose_keys(skill, edit hand)
+  while turns_after_end < if chalking is none { 5 } else { 25 } {
+    keys = if chalking is some(share) and hand.chance(share) {
+      model.choose_chalk_keys(edit hand)
+    } else {
+      model.choose_keys(skill, edit hand)
+    }
+
     screen = player.screen_after(keys.join(""))
     request: Item? = if player.state.game.stage is :searching(item) { item } else { none }
     for key in keys { model.press(key, request) }
@@ -304,4 +468,13 @@ test "the screen agrees with the model through a full day" {
 
 test "the screen agrees with the model when wrong guesses end the day early" {
   expect expect_game_like_model(seed: each(1, 2), rows: 24, skill: 0.0).finds < 6
+}
+
+test "the screen agrees with the model through a day with the chalk" {
+  rows = each(22, 23, 32)
+  model = expect_game_like_model(seed: rows, rows, skill: 0.7, chalking: 0.5)
+
+  // Otherwise the counts and the flags at the end would hardly have been tried.
+  expect model.right_at_first_call > 0 and model.right_marks() != model.right_at_first_call
+  expect 0 < model.right_marks() < model.words.size
 }

@@ -10,6 +10,7 @@ import ./view { Player, down, left, right, sit_down, up }
 const number_gap = 1100
 
 const keys_that_open_nothing = [up, down, left, right, "m", "u", "l", "w", "s", "M", "W", "x"]
+const chalk_keys = ["m", "u", "l", "w", "s", "M", "U", "L", "W", "S", "x"]
 
 fn without_number(screen: Frame, number: Int) -> List<List<Run>> {
   screen.runs().map(line => {
@@ -44,18 +45,42 @@ fn expect_same_refusal(edit player: Player, size: (Int, Int), edit rng: Rng) {
     == without_number(twin.screen_after(""), number + number_gap)
 }
 
+// Writes on a few places, in the game and in its twin, and compares the screens after each key.
+fn expect_same_chalking(edit player: Player, size: (Int, Int), edit rng: Rng) {
+  number = player.state.workshop_number
+  var twin = sit_down(size: size)
+  twin.state = app.twin_of(player.state, number + number_gap, edit rng)
+  _ = player.press("k")
+  _ = twin.press("k")
+  for _ in 0..3 {
+    way = player.way_to(rng.below(5), rng.between(-1, 4))
+    key = chalk_keys[rng.below(chalk_keys.size)]
+    for keys in ["{way}{key}", "{key}"] {
+      expect without_number(player.screen_after(keys), number)
+        == without_number(twin.screen_after(keys), number + number_gap)
+    }
+  }
+
+  _ = player.press("k")
+}
+
 // Plays a whole game, and returns how often the request was in another drawer in the twin.
-fn expect_secret_game(seed: Int) -> Int {
+fn expect_secret_game(seed: Int, uses_chalk: Bool = false) -> Int {
   size = if seed % 2 == 0 { (80, 24) } else { (100, 40) }
   var player = sit_down(1000 + seed, size), rng = random.stream(seed, 1), moved_requests = 0
 
   // Looks that are side by side leave the most unknown. The eleventh is refused.
   for drawer in all_drawers[seed..seed + 11] {
+    if uses_chalk { expect_same_chalking(edit player, size, edit rng) }
     _ = expect_same_as_twin(edit player, size, edit rng)
     _ = player.pull(drawer)
   }
 
   loop {
+    if uses_chalk and player.state.game.stage is not :over {
+      expect_same_chalking(edit player, size, edit rng)
+    }
+
     if expect_same_as_twin(edit player, size, edit rng) { moved_requests += 1 }
     if player.state.game.stage is not :searching(_) {
       expect_same_refusal(edit player, size, edit rng)
@@ -76,4 +101,8 @@ test "the screen depends only on what the player has seen" {
 
   // Otherwise a screen that pointed to the right drawer would look the same in both.
   expect moved_requests >= 10
+}
+
+test "marks and flags depend only on what the player has seen" {
+  _ = expect_secret_game(each(0, 5, 9, 14), uses_chalk: true)
 }

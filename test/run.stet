@@ -34,6 +34,8 @@ fn main() {
   wait_for(terminal, edit screen, "10 looks left")
   terminal.add("\r".bytes)
   wait_for(terminal, edit screen, "9 looks left")
+  terminal.add("k".bytes)
+  wait_for(terminal, edit screen, "Chalk in hand")
   terminal.add("q".bytes)
 
   // Read to the end, since it can't end while the terminal's buffer is full.
