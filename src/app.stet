@@ -29,6 +29,27 @@ pub type App {
       @game.has_same_workshop(old @game) and @workshop_number == old @workshop_number
     }
   }
+  // The chalk is only held during the day, and only reviewed after it, if it was used.
+  claim if @is_holding_chalk { @game.stage is not :over }
+  claim if @is_on_top { @is_holding_chalk and @cursor.row == 0 }
+  claim if @is_reviewing_chalk { @game.stage is :over and @chalk.is_used }
+  // Within a game, marks only change while the chalk is in hand, and the game stands still for
+  // that.
+  claim every method {
+    if not identical(@chalk.marks, old @chalk.marks) {
+      (old @is_holding_chalk and identical(@game, old @game))
+        or (old @game.stage is :over and @game.stage is :browsing)
+    }
+  }
+  // The early marks are those that stood when the first customer was called, and then stay so.
+  claim every method {
+    if @game.stage is not :browsing {
+      identical(
+        @chalk.early_marks,
+        if old @game.stage is :browsing { old @chalk.marks } else { old @chalk.early_marks },
+      )
+    }
+  }
 
 // A number that's short enough to pass to a friend.
 pub fn random_workshop() -> Int { 1 + Random.below(999_999) }
@@ -44,6 +65,8 @@ pub fn App.start_again(edit self, workshop_number: Int) {
       and identical(@game, Game.new(workshop_number))
       and @filter == Filter {}
       and @last_pull is none
+      and @chalk.marks.is_empty()
+      and not @chalk.is_used
   } else {
     identical(self, old self)
   }
@@ -77,6 +100,9 @@ pub fn App.pull(edit self) {
     identical(self, App { ..old self, last_pull: (@cursor, :refused) })
   }
 
+  // Opening a drawer never changes a mark.
+  claim identical(@chalk, old @chalk)
+
   // The player is told that a drawer stays shut just when the one that they pulled does.
   claim @refused_drawer() == if @game.opened.has(@cursor) { none } else { some(@cursor) }
 
@@ -103,6 +129,9 @@ pub fn App.move_on(edit self) {
   } else {
     @last_pull is none
   }
+
+  claim not @is_holding_chalk
+  claim identical(@chalk.marks, old @chalk.marks) and @chalk.is_used == old @chalk.is_used
 
   @put_down_chalk()
   if not @game.can_move_on() { return }
@@ -134,6 +163,12 @@ pub fn App.clear_filter(edit self) {
 }
 
 pub fn App.take_up_chalk(edit self) {
+  claim if old @game.stage is :over {
+    identical(self, old self)
+  } else {
+    identical(self, App { ..old self, is_holding_chalk: true, filter: Filter {} })
+  }
+
   if @game.stage is :over { return }
   @is_holding_chalk = true
 
@@ -142,26 +177,42 @@ pub fn App.take_up_chalk(edit self) {
 }
 
 pub fn App.put_down_chalk(edit self) {
+  claim identical(self, App { ..old self, is_holding_chalk: false, is_on_top: false })
+
   @is_on_top = false
   @is_holding_chalk = false
 }
 
 pub fn App.write_mark(edit self, feature: Feature, step: i8) {
+  claim identical(self, App { ..old self, chalk: @chalk })
+  claim @chalk.differs_only_at(old @chalk, @selected())
+
   if @is_holding_chalk { @chalk.write(@game, @selected(), feature, step) }
 }
 
 pub fn App.rub_out_mark(edit self) {
+  claim identical(self, App { ..old self, chalk: @chalk })
+  claim @chalk.differs_only_at(old @chalk, @selected())
+
   if @is_holding_chalk { @chalk.rub_out(@selected()) }
 }
 
 // The chalk is judged once the day is over, if it was used.
 pub fn App.chalk_tally(self) -> Tally? {
+  claim (result is not none) == (@game.stage is :over and @chalk.is_used)
+  claim if result is some(tally) {
+    tally.right == chalk.right_count(@chalk.marks, @game.hidden_system())
+      and tally.right_early == chalk.right_count(@chalk.early_marks, @game.hidden_system())
+  }
+
   system = try @game.revealed_system()
   if @chalk.is_used { @chalk.tally(system) } else { none }
 }
 
 // Swaps between his labels and the player's marks, once those have been judged.
 pub fn App.swap_labels(edit self) {
+  claim identical(self, App { ..old self, is_reviewing_chalk: @is_reviewing_chalk })
+
   if @chalk_tally() is not none { @is_reviewing_chalk = not @is_reviewing_chalk }
 }
 

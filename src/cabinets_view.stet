@@ -51,6 +51,13 @@ fn shown_mark(state: App, place: Place) -> Mark? {
 
 // During the day only what's been seen can flag a mark, and at the end his system does.
 fn is_flagged(state: App, place: Place) -> Bool {
+  claim result == match shown_mark(state, place) {
+    none => false
+    some(mark) if state.game.stage is :over =>
+      not chalk.is_his_label(state.game.hidden_system(), place, mark)
+    some(mark) => chalk.has_seen_misfit(state.game, place, mark)
+  }
+
   mark = shown_mark(state, place) else return false
   match state.game.revealed_system() {
     none => mark.is_contradicted(state.game, place)
@@ -130,15 +137,23 @@ fn draw_front(
 // A shut drawer shows its handle, and an opened one a dot for each thing in it, unless it shows a
 // mark. A drawer lights up when everything in it passes the filter.
 fn face(state: App, drawer: Drawer) -> (Text, Style) {
-  // Until the game is over, every shut drawer looks the same, but for the player's own mark.
-  claim if state.game.stage is not :over and not state.game.opened.has(drawer) {
+  // Unless his labels show, every shut drawer looks the same, but for the player's own mark.
+  spec shows_marks = state.game.stage is not :over or state.is_reviewing_chalk
+  claim if shows_marks and not state.game.opened.has(drawer) {
     result.1 == shut_face and match state.chalk.mark(:drawer(drawer)) {
       some(mark) => result.0 == marked_face(mark, is_opened: false)
       none => result.0 == "╺━╸"
     }
   }
 
-  // Then its label is true of anything that belongs in it.
+  // An opened drawer shows its mark while no filter is set.
+  claim if shows_marks and state.game.opened.has(drawer) and not state.filter.is_set() {
+    if state.chalk.mark(:drawer(drawer)) is some(mark) {
+      result.0 == marked_face(mark, is_opened: true)
+    }
+  }
+
+  // His label is true of anything that belongs in the drawer.
   claim if state.game.revealed_system() is some(system) and not state.is_reviewing_chalk {
     every item: Item {
       if system.puts(item, drawer) { result.0 == item.label(system.drawers_by[drawer.cabinet]) }

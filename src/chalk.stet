@@ -16,6 +16,12 @@ pub type Place = top(Slot) | drawer(Drawer)
 pub const all_places: List<Place> = List.filled_by(side, cabinet => Place.top(cabinet))
   + filing.all_drawers.map(drawer => Place.drawer(drawer))
 
+// The count at the end is out of 30, and has each place once.
+pub proof fn every_place_is_listed_once() {
+  claim all_places.size == 30
+    and every place: Place { all_places.count(each => each == place) == 1 }
+}
+
 // A mark on a top speaks for all of its cabinet's drawers.
 fn Place.covers(self, drawer: Drawer) -> Bool {
   match self {
@@ -42,6 +48,8 @@ pub fn Chalk.mark(self, place: Place) -> Mark? { @marks.get(place) }
 // Steps a mark that's already of this feature. Any other is replaced by a value that's been seen
 // there, or else by the feature's first.
 pub fn Chalk.write(edit self, game: Game, place: Place, feature: Feature, step: i8) {
+  claim @is_used and @mark(place)?.feature == feature and @differs_only_at(old self, place)
+
   value = if @mark(place) is some(mark) and mark.feature == feature {
     (mark.value + step).floor_mod(value_count)
   } else if first_seen(game, place) is some(item) {
@@ -54,7 +62,17 @@ pub fn Chalk.write(edit self, game: Game, place: Place, feature: Feature, step: 
   @is_used = true
 }
 
-pub fn Chalk.rub_out(edit self, place: Place) { _ = @marks.swap_remove(place) }
+pub fn Chalk.rub_out(edit self, place: Place) {
+  claim @is_used == old @is_used and @mark(place) is none and @differs_only_at(old self, place)
+
+  _ = @marks.swap_remove(place)
+}
+
+pub spec fn Chalk.differs_only_at(self, before: Chalk, place: Place) -> Bool {
+  identical(@early_marks, before.early_marks) and every other: Place {
+    if other != place { @marks.get(other) == before.marks.get(other) }
+  }
+}
 
 pub fn Chalk.keep_early_marks(edit self) { @early_marks = @marks }
 
@@ -63,11 +81,29 @@ pub fn Chalk.tally(self, system: System) -> Tally {
 }
 
 fn count_right(marks: Map<Place, Mark>, system: System) -> Size {
+  claim result == right_count(marks, system)
+
   all_places.count(place => marks.get(place) is some(mark) and mark.is_right(system, place))
+}
+
+pub spec fn right_count(marks: Map<Place, Mark>, system: System) -> Int {
+  all_places.count(place => marks.get(place) is some(mark) and is_his_label(system, place, mark))
+}
+
+// The mark is of the feature that sorts there, and has the value that stands in that position.
+pub spec fn is_his_label(system: System, place: Place, mark: Mark) -> Bool {
+  order = system.orders[Int(mark.feature)]
+  match place {
+    :top(cabinet) => mark.feature == system.cabinets_by and order[cabinet] == mark.value
+    :drawer(drawer) =>
+      mark.feature == system.drawers_by[drawer.cabinet] and order[drawer.row] == mark.value
+  }
 }
 
 // Only his label is right, though a cabinet's is also true of everything in each of its drawers.
 pub fn Mark.is_right(self, system: System, place: Place) -> Bool {
+  claim result == is_his_label(system, place, self)
+
   self == match place {
     :top(cabinet) => Mark { feature: system.cabinets_by, value: system.cabinet_value(cabinet) }
     :drawer(drawer) => Mark {
@@ -77,8 +113,21 @@ pub fn Mark.is_right(self, system: System, place: Place) -> Bool {
   }
 }
 
-// Whether the player has seen a thing there that lacks the mark's value.
+// The player has seen a thing in that drawer, or anywhere in that cabinet, that lacks the value.
+pub spec fn has_seen_misfit(game: Game, place: Place, mark: Mark) -> Bool {
+  any drawer in game.opened {
+    (place == :drawer(drawer) or place == :top(drawer.cabinet))
+      and game.seen_in(drawer) is some(contents)
+      and any item in contents { item.values[Int(mark.feature)] != mark.value }
+  }
+}
+
 pub fn Mark.is_contradicted(self, game: Game, place: Place) -> Bool {
+  claim result == has_seen_misfit(game, place, self)
+
+  // A flag never talks the player out of a right guess.
+  claim if result { not is_his_label(game.hidden_system(), place, self) }
+
   game.opened.any(drawer => {
     place.covers(drawer)
       and game.seen_in(drawer) is some(contents)

@@ -81,6 +81,9 @@ pub spec fn Game.has_same_workshop(self, other: Game) -> Bool {
   identical(@workshop, other.workshop)
 }
 
+// Only claims can use this.
+pub spec fn Game.hidden_system(self) -> System { @workshop.system }
+
 // The system, once there's nothing left to spoil.
 pub fn Game.revealed_system(self) -> System? {
   claim result == if @stage is :over { some(@workshop.system) } else { none }

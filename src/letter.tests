@@ -47,9 +47,9 @@ const promises = [
   "Reopening is free",
   // chalking.tests.
   "Chalk your guesses on drawers and cabinet tops",
-  // `is_flagged`.
+  // The claim on `is_flagged`.
   "A guess gets a ✗ once you see a thing there that doesn't fit",
-  // `App.chalk_tally`.
+  // The claims on `App.chalk_tally`.
   "I'll judge them at the end",
 ]
 
