@@ -1,7 +1,9 @@
 # Notes
 
 ## Open questions about the spec
-None.
+- At the end, with my marks showing and a filter set, should an opened drawer keep its mark? The ticket
+  says both that every wrong mark is flagged there, and that opened drawers light up instead of showing
+  marks. For now the filter wins, as it does during the day, and x brings the marks and flags back.
 
 ## Rules that must always hold
 1. Everything sits where the hidden system puts it, and the system has just one place for it.

@@ -69,20 +69,31 @@ These hold in every workshop, whatever the player does.
   is noted for the message, whatever is in it. Moving and filtering keep the note, and opening or
   reopening a drawer, calling a customer, closing up or starting again clears it.
 
+**The chalk**
+- Taking up the chalk, writing, rubbing out, putting it down and swapping the labels leave the game as it
+  was, and so your looks, your score and what customers will ask for.
+- Writing or rubbing out changes no mark but the selected one. Opening a drawer, calling a customer,
+  moving and filtering change none. Once the day is over no mark changes, and a new game has none.
+- The counts are given only at the end. The first is the number of the 30 places whose mark is his label.
+  The second is the same for the marks as they stood when you called the first customer.
+
 **What's chosen for the screen**
 - The notebook has just the things that you've seen and that pass the filter.
-- Until the end, all shut drawers get the same face and color.
+- Unless his labels show, all shut drawers get the same color, and a face that depends only on your mark.
+  A top then has its letter and your mark, and with no filter set, an opened drawer has your mark too.
+- Until the end, a mark that shows is flagged just when you've seen a thing there that lacks its value,
+  and such a mark is never right. At the end, it's flagged just when it isn't his label.
 - With a filter set, even at the end, an opened drawer gets the full light just when all its things
   match, and the partial light just when only some do.
-- At the end, each label on a cabinet or a drawer is true of everything that belongs there, and each
-  base names the feature that sorts that cabinet's drawers. A cabinet's label follows the letter that
-  begins its drawers' names, which the notebook uses.
+- At the end, unless you've swapped to your marks, each label on a cabinet or a drawer is true of
+  everything that belongs there, and each base names the feature that sorts that cabinet's drawers.
+  A cabinet's label follows the letter that begins its drawers' names, which the notebook uses.
 
 No index, sum or range check in the program's own code can fail.
 
 ## Where the proofs stop
-- They end where a text and a color have been chosen. Drawing those in the right place, and which key
-  does what, are only tested. The terminal libraries are taken on trust.
+- They end where a text, a color, a flag or a count has been chosen. Drawing those in the right place,
+  and which key does what, are only tested. The terminal libraries are taken on trust.
 - The claims about labels use the same table of words as the notebook does. That table is only tested,
   including that it lists length and wear in their natural order.
 - Making a workshop draws at random until the result is suitable. That it finishes is only tested.
@@ -95,11 +106,15 @@ No index, sum or range check in the program's own code can fail.
 ## What's only tested
 - The screen, with its colors, depends only on what you've seen. At each step of 15 games it's compared
   with a twin's, whose number, system and unopened drawers are made anew. That includes pulling a
-  drawer that stays shut, in both.
+  drawer that stays shut, in both. In four more games, both write marks all day.
+- Which value a key writes, how a mark is set on a drawer's face, and that all 25 fit whole on a drawer
+  and on a top.
+- The chalk is judged just when you wrote a mark, even one since rubbed out.
 - The words that say why a drawer stays shut, where they appear, and that they outlast the letter.
 - Each cabinet's letter and label fit whole on its top, for all 25 labels and at four window sizes.
-- The keys, the cursor, the filter, the score, the notebook's order and paging, and what the game says
-  agree with a plain model through whole games, at several window heights. Nothing in them is cut off.
+- The keys, the cursor, the filter, the score, the marks with their flags and counts, the notebook's order
+  and paging, and what the game says agree with a plain model through whole games, at several window
+  heights. Nothing in them is cut off.
 - The letter has just the sentences in a list, where each is matched by hand with a claim or a test.
 - The labels at the end, as read off the screen, lead to everything in all 25 drawers.
 - Requests can't be foretold: over thousands of games, each shut drawer is asked for about equally
