@@ -1,9 +1,14 @@
 # Notes
 
 ## Open questions about the spec
-- At the end, with my marks showing and a filter set, should an opened drawer keep its mark? The ticket
-  says both that every wrong mark is flagged there, and that opened drawers light up instead of showing
-  marks. For now the filter wins, as it does during the day, and x brings the marks and flags back.
+- Is it right that z stops at an opened drawer, the first call and closing up? The ticket has z take back
+  "the last thing that I did", but for these three that would break the rules below, which win:
+  - Opening a shut drawer: I'd get back a look or a point, or be asked for a thing I've seen (3, 5, 6).
+  - Calling the first customer: I could hear the request, and then chalk "before the first customer" (14).
+  - Closing up: I'd be back in the day, having seen his system (6, 12, 14).
+
+  For now z says "Nothing to take back." after each, and doesn't reach past it to earlier steps. So a
+  filter that one of them cleared stays lost.
 
 ## Rules that must always hold
 1. Everything sits where the hidden system puts it, and the system has just one place for it.
@@ -27,6 +32,8 @@
     drawers.
 13. Chalk never changes my looks, my score or what customers ask for, and only I change a mark.
 14. Both counts of my chalk at the end are true.
+15. A mark or a filter that z brings back is exactly the one that I had.
+16. If I never press z, the game plays as it would without that key.
 
 ## Other rules that a player would notice
 - A drawer holds four or five different things. They share two features, and never a third.
@@ -63,8 +70,18 @@
   marks at the end too. Tops and shut drawers keep theirs.
 - At the end, his labels show first. While my marks show, the cabinets' bases are blank, and a place
   with no mark isn't flagged. Swapping leaves the filter and the message alone.
-- The chalk is judged if I wrote any mark in this game, even one since rubbed out. Otherwise the end
-  says nothing of it, and k does nothing there. A new game starts with no marks.
+- The chalk is judged if I wrote any mark in this game, even one since rubbed out, but a mark that I took
+  back counts as never written. Otherwise the end says nothing of it, and k does nothing there. A new
+  game starts with no marks.
+- z leaves me as I was just before my last step, with the same place selected, the same message, and the
+  chalk in hand if it was then. Pressing it again takes back the step before. There's no redo.
+- One key is one step, even if it does two things. Taking up the chalk, putting it down and swapping the
+  labels are steps. Moving isn't, nor is reading the letter, nor is a key that changed nothing.
+- Reopening a drawer, or pulling one that stays shut, is a step if it changed the message or the filter.
+- Calling any customer but the first is a step. Called again, they ask for the same thing.
+- When z can't take anything back, it changes nothing, and "Nothing to take back." stands in for the
+  second line under the cabinets until my next key, even one that does nothing. It never hides a request.
+- z does nothing while I read the letter. A new game starts with nothing to take back.
 - The notebook gives up a row to the chalk's keys while I hold it, and to its counts at the end.
 - The workshop's number stays on show throughout the game, and replaying a workshop is allowed.
 - In a window that's too small, only q works until it's made larger.
