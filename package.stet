@@ -13,4 +13,4 @@ limits src/main.stet
   only src/view may use src/app.App.pull, src/app.App.move_on, src/app.App.start_again
 
   // Only the player's keys change a mark.
-  only src/view may use src/app.App.write_mark, src/app.App.rub_out_mark
+  only src/view may use src/app.App.write_mark, src/app.App.rub_out_mark, src/app.App.take_back

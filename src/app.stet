@@ -22,6 +22,9 @@ pub type App {
   pub readonly is_on_top: Bool = false,
   // At the end, the player's marks show in place of his labels.
   pub readonly is_reviewing_chalk: Bool = false,
+  // Everything as it was just before the last step, which in turn has the step before that. It's
+  // none if there's nothing to take back.
+  earlier: Frozen<App>? = none,
 }
   // A game keeps its workshop, and nothing here swaps in another before the day is over.
   claim every method {
@@ -97,7 +100,7 @@ pub fn App.pull(edit self) {
   // A drawer that stays shut costs nothing and leaves the filter alone. Only the news changes, and
   // that's the same whatever is inside.
   claim if not @game.opened.has(@cursor) {
-    identical(self, App { ..old self, last_pull: (@cursor, :refused) })
+    identical(self, App { ..old self, last_pull: (@cursor, :refused), earlier: @earlier })
   }
 
   // Opening a drawer never changes a mark.
@@ -108,9 +111,10 @@ pub fn App.pull(edit self) {
 
   outcome = @game.open(@cursor)
   @last_pull = (@cursor, outcome)
+  @earlier = none
 
   // A filter would hide some of what's in the drawer.
-  if outcome is not :refused { @clear_filter() }
+  if outcome is not :refused { @filter = Filter {} }
 }
 
 // The drawer that was last pulled, if it stayed shut.
@@ -125,7 +129,12 @@ pub fn App.move_on(edit self) {
   // Calling a customer or closing up clears the news, and a call that does nothing leaves it.
   // Either way, the chalk is put down.
   claim if @game.stage == old @game.stage {
-    identical(self, App { ..old self, is_holding_chalk: false, is_on_top: false })
+    identical(self, App {
+      ..old self,
+      is_holding_chalk: false,
+      is_on_top: false,
+      earlier: @earlier,
+    })
   } else {
     @last_pull is none
   }
@@ -138,12 +147,14 @@ pub fn App.move_on(edit self) {
   if @game.stage is :browsing { @chalk.keep_early_marks() }
   @game.move_on()
   @last_pull = none
-  @clear_filter()
+  @filter = Filter {}
+  @earlier = none
 }
 
 pub fn App.turn_filter(edit self, feature: Feature, step: i8) {
-  claim identical(self, App { ..old self, filter: @filter })
+  claim identical(self, App { ..old self, filter: @filter, earlier: @earlier })
 
+  @earlier = Frozen.of(self)
   first = if @thing_in_hand() is some(item) { item.value(feature) } else { 0 }
   @filter.turn(feature, step, first)
 }
@@ -157,8 +168,10 @@ fn App.thing_in_hand(self) -> Item? {
 }
 
 pub fn App.clear_filter(edit self) {
-  claim identical(self, App { ..old self, filter: Filter {} })
+  claim identical(self, App { ..old self, filter: Filter {}, earlier: @earlier })
 
+  if not @filter.is_set() { return }
+  @earlier = Frozen.of(self)
   @filter = Filter {}
 }
 
@@ -166,35 +179,57 @@ pub fn App.take_up_chalk(edit self) {
   claim if old @game.stage is :over {
     identical(self, old self)
   } else {
-    identical(self, App { ..old self, is_holding_chalk: true, filter: Filter {} })
+    identical(self, App {
+      ..old self,
+      is_holding_chalk: true,
+      filter: Filter {},
+      earlier: @earlier,
+    })
   }
 
   if @game.stage is :over { return }
+  @earlier = Frozen.of(self)
   @is_holding_chalk = true
 
   // A filter would hide the marks on the opened drawers.
-  @clear_filter()
+  @filter = Filter {}
 }
 
 pub fn App.put_down_chalk(edit self) {
-  claim identical(self, App { ..old self, is_holding_chalk: false, is_on_top: false })
+  claim identical(self, App {
+    ..old self,
+    is_holding_chalk: false,
+    is_on_top: false,
+    earlier: @earlier,
+  })
 
+  if not @is_holding_chalk { return }
+  @earlier = Frozen.of(self)
   @is_on_top = false
   @is_holding_chalk = false
 }
 
 pub fn App.write_mark(edit self, feature: Feature, step: i8) {
-  claim identical(self, App { ..old self, chalk: @chalk })
+  claim identical(self, App { ..old self, chalk: @chalk, earlier: @earlier })
   claim @chalk.differs_only_at(old @chalk, @selected())
 
-  if @is_holding_chalk { @chalk.write(@game, @selected(), feature, step) }
+  if not @is_holding_chalk { return }
+  @earlier = Frozen.of(self)
+  @chalk.write(@game, @selected(), feature, step)
 }
 
 pub fn App.rub_out_mark(edit self) {
-  claim identical(self, App { ..old self, chalk: @chalk })
+  claim identical(self, App { ..old self, chalk: @chalk, earlier: @earlier })
   claim @chalk.differs_only_at(old @chalk, @selected())
 
-  if @is_holding_chalk { @chalk.rub_out(@selected()) }
+  if not @is_holding_chalk or @chalk.mark(@selected()) is none { return }
+  @earlier = Frozen.of(self)
+  @chalk.rub_out(@selected())
+}
+
+// Goes back to just before the last step, if there's one to take back.
+pub fn App.take_back(edit self) {
+  if @earlier is some(earlier) { self = copy earlier.value }
 }
 
 // The chalk is judged once the day is over, if it was used.
@@ -211,9 +246,15 @@ pub fn App.chalk_tally(self) -> Tally? {
 
 // Swaps between his labels and the player's marks, once those have been judged.
 pub fn App.swap_labels(edit self) {
-  claim identical(self, App { ..old self, is_reviewing_chalk: @is_reviewing_chalk })
+  claim identical(self, App {
+    ..old self,
+    is_reviewing_chalk: @is_reviewing_chalk,
+    earlier: @earlier,
+  })
 
-  if @chalk_tally() is not none { @is_reviewing_chalk = not @is_reviewing_chalk }
+  if @chalk_tally() is none { return }
+  @earlier = Frozen.of(self)
+  @is_reviewing_chalk = not @is_reviewing_chalk
 }
 
 // His system, while its labels are on the cabinets.

@@ -7,7 +7,7 @@ import ./view {
   Player, down, left, read_cells, read_face, read_tops, right, sit_down, story_lines, up,
 }
 
-fn in_workshop_7() -> Player { sit_down(7, size: (80, 22)) }
+pub fn in_workshop_7() -> Player { sit_down(7, size: (80, 22)) }
 
 // The cabinet and row of a drawer such as "C1", or of a top such as "C", whose row is -1.
 fn position(name: Str) -> (Int, Int) {
@@ -15,14 +15,14 @@ fn position(name: Str) -> (Int, Int) {
 }
 
 // What's on the front of a drawer or a top, without color.
-fn front(screen: Frame, name: Str) -> Text {
+pub fn front(screen: Frame, name: Str) -> Text {
   (cabinet, row) = position(name)
   chars = screen.text().lines()[2 + row].char_list()[5 + 15 * cabinet..16 + 15 * cabinet]
   chars.map(char => "{char}").join("").trim()
 }
 
 // The drawers and tops that bear a flag, without color.
-fn flagged(screen: Frame) -> List<Text> {
+pub fn flagged(screen: Frame) -> List<Text> {
   var names = List<Text>()
   for cabinet in ["A", "B", "C", "D", "E"] {
     for row in ["", "1", "2", "3", "4", "5"] {
@@ -35,7 +35,7 @@ fn flagged(screen: Frame) -> List<Text> {
   names
 }
 
-fn walk_to(edit player: Player, name: Str) {
+pub fn walk_to(edit player: Player, name: Str) {
   (cabinet, row) = position(name)
   _ = player.press(player.way_to(cabinet, row))
 }
@@ -170,7 +170,7 @@ test "no mark is cut short, whether it's on a top or a drawer, selected or flagg
 }
 
 // The first two cabinets have been opened, and nobody has been called.
-fn after_ten_looks() -> Player {
+pub fn after_ten_looks() -> Player {
   var player = in_workshop_7()
   for drawer in all_drawers[..10] { _ = player.pull(drawer) }
   player
@@ -206,7 +206,7 @@ test "his whole system, chalked before the first customer, is 30 of 30" {
 }
 
 // Five marks were written before the first customer, and three places changed while he waited.
-fn at_end_with_mixed_marks() -> Player {
+pub fn at_end_with_mixed_marks() -> Player {
   var player = after_ten_looks()
   early = [("A", "steel"), ("A1", "steel"), ("C1", "gift"), ("C2", "found"), ("E5", "new")]
   expect flagged(chalk_up(edit player, early)).is_empty()

@@ -84,6 +84,7 @@ fn handle_keys(edit state: App) {
   if ui.is_pressed(:down) { state.move(0, 1) }
   if ui.is_pressed(:char('c')) { state.move_on() }
   if ui.is_pressed(:char('n')) { state.start_again(random_workshop()) }
+  if ui.is_pressed(:char('z')) { state.take_back() }
   if ui.is_pressed(:char('?')) { state.is_reading_letter = true }
   if state.is_holding_chalk { handle_chalk_keys(edit state) } else { handle_usual_keys(edit state) }
 }

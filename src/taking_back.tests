@@ -1,0 +1,143 @@
+// Taking back a step with z. These are in workshop 7, in the smallest window.
+import extra/tui { Frame }
+import ./chalking {
+  after_ten_looks, at_end_with_mixed_marks, flagged, front, in_workshop_7, walk_to,
+}
+import ./filing { all_drawers }
+import ./view { down, read_face, right, story_lines, up }
+
+// The values in the filter's row, such as "steel any any any bought".
+fn filter_of(screen: Frame) -> Text {
+  row = screen.text().lines().first_where(line => line.contains("Filter:")) else panic("no filter")
+  row.words().list()[1..].join(" ")
+}
+
+fn lit(screen: Frame) -> List<Text> {
+  all_drawers
+    .filter(drawer => read_face(screen, drawer).1.background == :numbered(28))
+    .map(drawer => drawer.name())
+}
+
+fn has_chalk(screen: Frame) -> Bool { screen.text().contains("Chalk in hand") }
+
+test "marks are taken back one key at a time" {
+  var player = in_workshop_7()
+  for (keys, face) in [
+    ("k{right}{right}sss", "╺━ gift ━━╸"),
+    ("m", "╺━ bone ━━╸"),
+    ("z", "╺━ gift ━━╸"),
+    ("z", "╺━ found ━╸"),
+    ("s", "╺━ gift ━━╸"),
+    ("zzz", "╺━╸"),
+  ] {
+    screen = player.screen_after("{keys}")
+    expect front(screen, "C1") == face and has_chalk(screen)
+  }
+}
+
+test "a mark that was rubbed out comes back, flagged and selected" {
+  var player = in_workshop_7()
+  before = player.screen_after("\rk{up}mm")
+  expect front(before, "A") == "━ A wood ━━" and flagged(before) == ["A"]
+
+  _ = player.press("xx")
+  walk_to(edit player, "C2")
+  after = player.screen_after("z")
+  expect after.runs() == before.runs() and after.text().contains("▶━ A wood ━━✗")
+}
+
+test "a filter that was cleared comes back, and is then taken back one key at a time" {
+  var player = in_workshop_7()
+  for drawer in all_drawers[..5] { _ = player.pull(drawer) }
+  for keys in ["ms", "xz"] {
+    screen = player.screen_after(keys)
+    expect filter_of(screen) == "steel any any any bought" and lit(screen) == ["A5"]
+  }
+
+  last = player.screen_after("z")
+  expect filter_of(last) == "steel any any any any" and lit(last) == ["A1", "A2", "A3", "A4", "A5"]
+}
+
+test "z does nothing in the letter, and brings back the filter that the chalk cleared" {
+  var player = in_workshop_7()
+  marked = player.screen_after("\rmkm")
+  expect filter_of(marked) == "any any any any any" and front(marked, "A1") == "▪  steel  ▪"
+  expect player.screen_after("?z\r").runs() == marked.runs()
+
+  unmarked = player.screen_after("z")
+  expect front(unmarked, "A1") == "▪ ▪ ▪ ▪ ▪" and has_chalk(unmarked)
+
+  filtered = player.screen_after("z")
+  expect filter_of(filtered) == "steel any any any any" and not has_chalk(filtered)
+}
+
+test "putting the chalk down is a step, and the customer keeps waiting" {
+  var player = after_ten_looks()
+  _ = player.press("ck")
+  walk_to(edit player, "E4")
+  for (keys, face, is_in_hand) in [
+    ("uuuu" + each("k", "\r", " ", "c"), "╺measuring╸", false),
+    ("z", "╺measuring╸", true),
+    ("z", "╺ marking ╸", true),
+  ] {
+    screen = player.screen_after(keys)
+    expect front(screen, "E4") == face and has_chalk(screen) == is_in_hand
+    lines = story_lines(screen.text())
+    expect lines[0].starts_with("The doctor") and lines[2].starts_with("Find: knotted line")
+  }
+}
+
+test "moving, the letter and a key that changed nothing aren't steps" {
+  var player = in_workshop_7()
+  before = player.screen_after("\rm")
+  _ = player.press("x" + each("{right}{down}", "?\r", "x", "c", "n", "p"))
+  expect player.screen_after("z").runs() == before.runs()
+}
+
+test "the chalk is judged only for a mark that wasn't taken back" {
+  (keys, is_judged) = each(("kmzk", false), ("kmxzzk", false), ("kmmzk", true), ("kmxmzk", true))
+  var player = in_workshop_7()
+  _ = player.press(keys)
+  _ = player.open_shop()
+  player.serve("E4 D4 E1 C2 E3 D3")
+  screen = player.press("")
+  expect screen.contains("You scored 18 out of 18") and screen.contains("Your chalk") == is_judged
+}
+
+test "at the end, z takes back a filter and a swap of the labels" {
+  var player = at_end_with_mixed_marks()
+  labels = player.screen_after("")
+  marks = player.screen_after("k")
+  expect player.screen_after("mz").runs() == marks.runs()
+  expect player.screen_after("z").runs() == labels.runs()
+}
+
+test "z stops at a look, a wrong drawer, a find, the first call and closing up" {
+  var player = in_workshop_7()
+  for name in "A1 A2 A3 A4 A5 B1 B2 B3 B4 B5 call C1 E4".words() {
+    // These steps come before it, and so can't be reached either.
+    _ = player.press("kmks")
+    _ = if name == "call" { player.press("c") } else { player.pull_named(name) }
+    before = player.screen_after("")
+    _ = player.press("zzz")
+    expect player.screen_after("x").runs() == before.runs()
+  }
+
+  for _ in 0..5 {
+    _ = player.press("c")
+    _ = player.pull(player.right_drawer())
+  }
+
+  closed = player.screen_after("kmc")
+  expect closed.text().contains("You scored 17 out of 18")
+  expect player.screen_after("zzzx").runs() == closed.runs()
+}
+
+test "a mark can't be slipped in before the first customer, once the request has been heard" {
+  var player = after_ten_looks()
+  _ = player.press("czk")
+  walk_to(edit player, "E4")
+  _ = player.press("uuuuc")
+  player.serve("E4 D4 E1 C2 E3 D3")
+  expect player.press("").contains("Your chalk: 1 of 30 right, and 0 before the first customer.")
+}
