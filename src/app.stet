@@ -12,6 +12,8 @@ pub type App {
   pub readonly workshop_number: Int,
   pub readonly game: Game,
   pub is_reading_letter: Bool = false,
+  // The last key was z, and there was nothing to take back.
+  pub is_take_back_refused: Bool = false,
   pub readonly cursor: Drawer = Drawer { cabinet: 0, row: 0 },
   pub readonly filter: Filter = Filter {},
   // The drawer that was last pulled, and what came of it.
@@ -227,9 +229,11 @@ pub fn App.rub_out_mark(edit self) {
   @chalk.rub_out(@selected())
 }
 
-// Goes back to just before the last step, if there's one to take back.
-pub fn App.take_back(edit self) {
-  if @earlier is some(earlier) { self = copy earlier.value }
+// Goes back to just before the last step. Returns false if there's none to take back.
+pub fn App.take_back(edit self) -> Bool {
+  earlier = @earlier else return false
+  self = copy earlier.value
+  true
 }
 
 // The chalk is judged once the day is over, if it was used.

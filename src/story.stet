@@ -24,12 +24,16 @@ table Customer | title: Str       | request: Str {
 
 // Two lines: what's going on, and then what to make of it.
 pub fn narration(state: App) -> [Line; 2] {
-  match state.game.stage {
+  var lines = match state.game.stage {
     :browsing => browsing(state)
     :searching(_) => searching(state)
     :served(item) => served(state, item.name())
     :over => ending(state)
   }
+
+  // A customer speaks in the first line, so that's never the one to give way.
+  if state.is_take_back_refused { lines[1] = Line { text: "Nothing to take back." } }
+  lines
 }
 
 fn browsing(state: App) -> [Line; 2] {

@@ -6,6 +6,8 @@ import ./chalking {
 import ./filing { all_drawers }
 import ./view { down, read_face, right, story_lines, up }
 
+const nothing = "Nothing to take back."
+
 // The values in the filter's row, such as "steel any any any bought".
 fn filter_of(screen: Frame) -> Text {
   row = screen.text().lines().first_where(line => line.contains("Filter:")) else panic("no filter")
@@ -102,6 +104,7 @@ test "the chalk is judged only for a mark that wasn't taken back" {
   player.serve("E4 D4 E1 C2 E3 D3")
   screen = player.press("")
   expect screen.contains("You scored 18 out of 18") and screen.contains("Your chalk") == is_judged
+  expect player.press("nz").contains(nothing)
 }
 
 test "at the end, z takes back a filter and a swap of the labels" {
@@ -119,7 +122,7 @@ test "z stops at a look, a wrong drawer, a find, the first call and closing up" 
     _ = player.press("kmks")
     _ = if name == "call" { player.press("c") } else { player.pull_named(name) }
     before = player.screen_after("")
-    _ = player.press("zzz")
+    expect player.press("zzz").contains(nothing)
     expect player.screen_after("x").runs() == before.runs()
   }
 
@@ -130,7 +133,8 @@ test "z stops at a look, a wrong drawer, a find, the first call and closing up" 
 
   closed = player.screen_after("kmc")
   expect closed.text().contains("You scored 17 out of 18")
-  expect player.screen_after("zzzx").runs() == closed.runs()
+  expect player.press("zzz").contains(nothing)
+  expect player.screen_after("x").runs() == closed.runs()
 }
 
 test "a mark can't be slipped in before the first customer, once the request has been heard" {
@@ -140,4 +144,35 @@ test "a mark can't be slipped in before the first customer, once the request has
   _ = player.press("uuuuc")
   player.serve("E4 D4 E1 C2 E3 D3")
   expect player.press("").contains("Your chalk: 1 of 30 right, and 0 before the first customer.")
+}
+
+test "with nothing to take back, z says so and leaves the selection alone" {
+  var player = in_workshop_7()
+  expect player.press("?\rz").contains(nothing)
+  expect not player.press(right).contains(nothing)
+
+  screen = player.screen_after("z")
+  expect screen.text().contains(nothing) and read_face(screen, all_drawers[5]).1.reverse
+}
+
+test "the words stay until the next key, whatever that does, and z doesn't bring them back" {
+  keys = each(up, "p", "Z", "\t", "x", "c", "?z\r", "mz", "kz")
+  var player = in_workshop_7(), untouched = in_workshop_7()
+  expect player.press("z").contains(nothing) and player.press("").contains(nothing)
+  expect player.screen_after(keys).runs() == untouched.screen_after("").runs()
+}
+
+test "the words never hide a customer's request" {
+  var player = in_workshop_7()
+  _ = player.open_shop()
+  if each(false, true) { _ = player.pull_named("C1") }
+  before = story_lines(player.press(""))
+  expect before[0].starts_with("The doctor") and before[2].starts_with("Find: knotted line")
+  expect story_lines(player.press("z")) == [before[0], nothing, before[2]]
+}
+
+test "a new game starts with nothing to take back" {
+  var player = at_end_with_mixed_marks()
+  screen = player.press(each("", "km") + "nz")
+  expect screen.contains(nothing) and screen.contains("10 looks left")
 }

@@ -78,13 +78,19 @@ fn chalk_keys() {
 }
 
 fn handle_keys(edit state: App) {
+  // Any key clears "Nothing to take back.", and then goes on to do its own job, if it has one.
+  ui.intercept_keys(_ => {
+    state.is_take_back_refused = false
+    false
+  })
+
   if ui.is_pressed(:left) { state.move(-1, 0) }
   if ui.is_pressed(:right) { state.move(1, 0) }
   if ui.is_pressed(:up) { state.move(0, -1) }
   if ui.is_pressed(:down) { state.move(0, 1) }
   if ui.is_pressed(:char('c')) { state.move_on() }
   if ui.is_pressed(:char('n')) { state.start_again(random_workshop()) }
-  if ui.is_pressed(:char('z')) { state.take_back() }
+  if ui.is_pressed(:char('z')) { state.is_take_back_refused = not state.take_back() }
   if ui.is_pressed(:char('?')) { state.is_reading_letter = true }
   if state.is_holding_chalk { handle_chalk_keys(edit state) } else { handle_usual_keys(edit state) }
 }
