@@ -111,12 +111,25 @@ pub fn App.pull(edit self) {
   // The player is told that a drawer stays shut just when the one that they pulled does.
   claim @refused_drawer() == if @game.opened.has(@cursor) { none } else { some(@cursor) }
 
+  before = Frozen.of(self)
   outcome = @game.open(@cursor)
   @last_pull = (@cursor, outcome)
-  @earlier = none
 
   // A filter would hide some of what's in the drawer.
   if outcome is not :refused { @filter = Filter {} }
+
+  // What's been seen can't be unseen, so there's no going back past a newly opened drawer.
+  if outcome is :looked | :wrong | :found {
+    @earlier = none
+  } else if @filter != before.filter or @news() != before.news() {
+    @earlier = before
+  }
+}
+
+// The last pull, if the message tells of it. Between customers and at the end, only a drawer that
+// stays shut is news.
+fn App.news(self) -> (Drawer, Outcome)? {
+  if @game.stage is :served(_) | :over and @refused_drawer() is none { none } else { @last_pull }
 }
 
 // The drawer that was last pulled, if it stayed shut.
@@ -144,13 +157,17 @@ pub fn App.move_on(edit self) {
   claim not @is_holding_chalk
   claim identical(@chalk.marks, old @chalk.marks) and @chalk.is_used == old @chalk.is_used
 
+  before = Frozen.of(self)
   @put_down_chalk()
   if not @game.can_move_on() { return }
   if @game.stage is :browsing { @chalk.keep_early_marks() }
   @game.move_on()
   @last_pull = none
   @filter = Filter {}
-  @earlier = none
+
+  // The first call fixes the early marks, and closing up shows his system, so those two are final.
+  is_final = before.game.stage is :browsing or @game.stage is :over
+  @earlier = if is_final { none } else { before }
 }
 
 pub fn App.turn_filter(edit self, feature: Feature, step: i8) {

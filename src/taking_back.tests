@@ -4,7 +4,7 @@ import ./chalking {
   after_ten_looks, at_end_with_mixed_marks, flagged, front, in_workshop_7, walk_to,
 }
 import ./filing { all_drawers }
-import ./view { down, read_face, right, story_lines, up }
+import ./view { Player, down, read_face, right, story_lines, up }
 
 const nothing = "Nothing to take back."
 
@@ -175,4 +175,45 @@ test "a new game starts with nothing to take back" {
   var player = at_end_with_mixed_marks()
   screen = player.press(each("", "km") + "nz")
   expect screen.contains(nothing) and screen.contains("10 looks left")
+}
+
+// The doctor has been given the knotted line, and the next customer hasn't been called.
+fn between_customers() -> Player {
+  var player = in_workshop_7()
+  _ = player.open_shop()
+  _ = player.pull_named("E4")
+  player
+}
+
+test "reopening a drawer is taken back, with the filter that it cleared and the message" {
+  var player = each(after_ten_looks(), between_customers(), at_end_with_mixed_marks())
+  walk_to(edit player, "A1")
+  before = player.screen_after("ms")
+  expect filter_of(player.screen_after("\r\r")) == "any any any any any"
+  expect player.screen_after("{down}z").runs() == before.runs()
+}
+
+test "pulling a drawer that stays shut is one step, however often it's tried" {
+  var player = each(after_ten_looks(), between_customers(), at_end_with_mixed_marks())
+  walk_to(edit player, "C1")
+  before = player.screen_after("m")
+  expect player.press("\r\r ").contains("C1 stays shut")
+  expect player.screen_after("z").runs() == before.runs()
+}
+
+test "reopening a drawer isn't a step if nothing comes of it" {
+  var player = each(between_customers(), at_end_with_mixed_marks())
+  before = player.screen_after("m")
+  _ = player.press("x")
+  _ = player.pull_named("A1")
+  expect player.screen_after("z").runs() == before.runs()
+}
+
+test "a later call is one step, and the same customer comes back for the same thing" {
+  var player = between_customers()
+  before = player.screen_after(each("ms", "k{up.repeat(4)}m"))
+  called = player.screen_after("c")
+  expect story_lines(called.text())[2].starts_with("Find: dip pen")
+  expect player.screen_after("z").runs() == before.runs()
+  expect player.screen_after("c").runs() == called.runs()
 }
