@@ -17,6 +17,7 @@ It needs a terminal of at least 80 columns and 22 rows.
 | `x` | Clear the filter |
 | `k` | Take up the chalk. At the end, swap between his labels and your marks, if you wrote any |
 | `c` | Call a customer, once your looks are used |
+| `z` | Take back your last step |
 | `n` | Start a new game, once this one is over |
 | `?`, `q` | Read the carpenter's letter, or quit |
 
@@ -32,6 +33,7 @@ While you hold it, the keys change:
 | Arrows | Choose a drawer. Up from row 1 goes to the cabinets' tops |
 | `m` `u` `l` `w` `s` | Write a material, use, length, wear or source, beginning with one that you've seen there. Press again for the next value, or with Shift for the one before |
 | `x` | Rub out the mark |
+| `z` | Take back your last step |
 | `k`, Enter or Space | Put the chalk down. So does `c`, which then works as usual |
 
     ╺━ gift ━━╸   a shut drawer
@@ -41,6 +43,14 @@ While you hold it, the keys change:
 If you wrote any mark, the end says how many of the 30 are right, and how many were when you called
 the first customer. Only his label for that place is right, so "steel" on a drawer of the steel cabinet
 isn't, and nor is a blank. Press `k` there to see your marks, with a flag on each that isn't right.
+
+## Taking back a slip
+Press `z`, with or without the chalk, to be as you were just before your last step, with the same place
+selected. Press it again for the step before. There's no redo. One key is one step, but moving, reading
+the letter and a key that changed nothing aren't steps. A mark that you take back counts as never written.
+
+Three things are final, since you can't forget what they show you: opening a shut drawer, calling the
+first customer and closing up. `z` goes back no further than the last of those.
 
 ## What's proved
 These hold in every workshop, whatever the player does.

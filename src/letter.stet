@@ -16,6 +16,7 @@ const keys = [
   ("M U L W S, x", "step a filter backward, or clear them all"),
   ("k", "take up the chalk: m u l w s then write, and x rubs out"),
   ("c", "call a customer, once your looks are used"),
+  ("z", "take back a slip, though an opened drawer stays open"),
   ("?, q", "read this letter again, or quit"),
 ]
 
@@ -35,9 +36,9 @@ pub fn show() {
             ui.label(action)
           })
         }
-      })
 
-      ui.label("Press Enter to go into the workshop.", style: Style { color: :green, bold: true })
+        ui.label("Press Enter to go into the workshop.", style: Style { color: :green, bold: true })
+      })
     },
   )
 }

@@ -242,7 +242,7 @@ fn Model.expect_screen(self, screen: Frame) {
 fn Model.key_lines(self) -> List<Text> {
   if @chalk_at is not none {
     return [
-      " Chalk in hand   m u l w s write or step on  M U L W S step back  x rub out",
+      " Chalk in hand   mulws write or step on  MULWS step back  x rub out  z undo",
       "←↑↓→ move, up to the tops  k, Enter or Space put down  c call  ? help  q quit",
     ]
   }

@@ -217,3 +217,10 @@ test "a later call is one step, and the same customer comes back for the same th
   expect player.screen_after("z").runs() == before.runs()
   expect player.screen_after("c").runs() == called.runs()
 }
+
+test "the letter and the chalk's keys mention z, and nothing is cut off" {
+  (key, words) = each(("?", "take back a slip"), ("k", "z undo"))
+  var player = in_workshop_7()
+  screen = player.press(key)
+  expect screen.contains(words) and not screen.contains("…")
+}

@@ -71,7 +71,7 @@ fn usual_keys(state: App) {
 fn chalk_keys() {
   ui.row(gap: 2, () => {
     ui.label(" Chalk in hand ", style: Style { bold: true, reverse: true })
-    ui.label("m u l w s write or step on  M U L W S step back  x rub out")
+    ui.label("mulws write or step on  MULWS step back  x rub out  z undo")
   })
 
   ui.label("←↑↓→ move, up to the tops  k, Enter or Space put down  c call  ? help  q quit")
