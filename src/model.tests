@@ -1,6 +1,6 @@
 // Plays whole games from the keyboard, and compares each screen with a plain model of what
 // README.md and NOTES.md say. The model is told what's in the drawers at the start, and what each
-// customer asks for. It keeps its own cursor, filter, score and marks.
+// customer asks for. It keeps its own cursor, filter, score, marks and past.
 import random { Rng }
 import extra/tui { Frame }
 import ./filing { Drawer, all_drawers }
@@ -32,12 +32,49 @@ type Model {
   has_written: Bool = false,
   right_at_first_call: Int = 0,
   shows_marks_at_end: Bool = false,
+  // The model as it was before each step that can be taken back, the latest last.
+  past: List<Model> = [],
+  says_nothing_to_take_back: Bool = false,
+  // What each customer asked for, which z doesn't make the model forget.
+  requests: Map<Int, Item> = Map(),
 }
 
 const filter_keys = ["m", "u", "l", "w", "s"]
 
 // `request` is what the game says is wanted after this key.
 fn Model.press(edit self, key: Str, request: Item?) {
+  @says_nothing_to_take_back = key == "z" and @past.is_empty()
+  if key == "z" {
+    if @past.pop() is some(before) { self = Model { ..before, past: @past, requests: @requests } }
+    return
+  }
+
+  before = Model { ..self, past: [] }
+  @play(key, request)
+  if @secrets_learned() != before.secrets_learned() {
+    @past.clear()
+  } else if not @looks_like(before) {
+    @past.push(before)
+  }
+}
+
+// The drawers that have been seen, whether any request has been heard, and whether his system has
+// been shown.
+fn Model.secrets_learned(self) -> (Int, Bool, Bool) {
+  (@opened.size, @phase is not :looking, @phase is :closed)
+}
+
+// Nothing on the screen differs, except perhaps what's selected.
+fn Model.looks_like(self, other: Model) -> Bool {
+  @phase == other.phase
+    and @filter == other.filter
+    and @words == other.words
+    and (@chalk_at is none) == (other.chalk_at is none)
+    and @shows_marks_at_end == other.shows_marks_at_end
+    and if @phase is :served(_) | :closed { @stuck == other.stuck } else { @news == other.news }
+}
+
+fn Model.play(edit self, key: Str, request: Item?) {
   if @chalk_at is some(spot) {
     @press_with_chalk(key, spot)
     if key != "c" { return }
@@ -165,6 +202,7 @@ fn Model.call_customer(edit self, request: Item?) {
   item = request else panic("no customer came")
   expect all_drawers.any(drawer => @contents[drawer].has(item))
   expect all_drawers.all(drawer => not (@opened.has(drawer) and @contents[drawer].has(item)))
+  expect @requests.get_or_insert(@finds, item) == item
   @phase = :waiting(item)
   @news = "Which drawer is it in?"
 }
@@ -258,31 +296,31 @@ fn Model.key_lines(self) -> List<Text> {
 }
 
 fn Model.expect_story(self, event: Str, advice: Str) {
+  expect (advice == "Nothing to take back.") == @says_nothing_to_take_back
+  if not @says_nothing_to_take_back { @expect_advice(advice) }
   match @phase {
-    :looking =>
-      expect event.starts_with(@news) and advice.contains("press c") == (@opened.size == 10)
-    :waiting(_) => expect event.contains(" comes in.") and advice.starts_with(@news)
-    :served(item) => {
-      expect match @stuck {
-        some(name) => event == "Nobody is waiting, so {name} stays shut."
-        none => event.ends_with(" is glad of the {item.name()}. You earn 3 points.")
-      }
-
-      expect advice.starts_with(
-        if @finds == 6 {
-          "That was the last customer."
-        } else if @opened.size == 25 {
-          "Every drawer is open"
-        } else {
-          "Press c to call the next customer."
-        }
-      )
+    :looking => expect event.starts_with(@news)
+    :waiting(_) => expect event.contains(" comes in.")
+    :served(item) => expect match @stuck {
+      some(name) => event == "Nobody is waiting, so {name} stays shut."
+      none => event.ends_with(" is glad of the {item.name()}. You earn 3 points.")
     }
     :closed => {
       shown = if @shows_marks_at_end { "Your chalk" } else { "His system" }
       expect event.starts_with("You scored {@score()} out of 18, with {@mistakes} wrong")
       expect event.ends_with(" {shown} is shown above.")
     }
+  }
+}
+
+fn Model.expect_advice(self, advice: Str) {
+  expect match @phase {
+    :looking => advice.contains("press c") == (@opened.size == 10)
+    :waiting(_) => advice.starts_with(@news)
+    :served(_) if @finds == 6 => advice.starts_with("That was the last customer.")
+    :served(_) if @opened.size == 25 => advice.starts_with("Every drawer is open")
+    :served(_) => advice.starts_with("Press c to call the next customer.")
+    :closed => advice.starts_with("He sends word")
   }
 }
 
@@ -420,7 +458,7 @@ fn Model.keys_to_be_right(self, spot: Spot) -> List<Text> {
   for key in filter_keys {
     var trial = copy self
     for presses in 1..=5 {
-      trial.press(key, none)
+      trial.play(key, none)
       if trial.is_his_label(spot, trial.words[spot]) { return List.filled(presses, "{key}") }
     }
   }
@@ -437,15 +475,23 @@ fn Model.choose_chalk_keys(self, edit hand: Rng) -> List<Text> {
 }
 
 // Returns the model as it is a few keys after the end of the game. `chalking` is the share of the
-// turns that go to the chalk.
-fn expect_game_like_model(seed: Int, rows: Int, skill: F64, chalking: F64? = none) -> Model {
+// turns that go to the chalk, and `undoing` of those that go to z.
+fn expect_game_like_model(
+  seed: Int,
+  rows: Int,
+  skill: F64,
+  chalking: F64? = none,
+  undoing: F64? = none,
+) -> Model {
   var player = sit_down(seed, size: (80, rows)), hand = random.stream(seed, 1), turns_after_end = 0
   var model = Model {
     contents: Map.of(all_drawers, drawer => (drawer, copy game.peek(player.state.game, drawer))),
   }
 
   while turns_after_end < if chalking is none { 5 } else { 25 } {
-    keys = if chalking is some(share) and hand.chance(share) {
+    keys: List<Text> = if undoing is some(share) and hand.chance(share) {
+      List.filled(1 + hand.below(3), "z")
+    } else if chalking is some(share) and hand.chance(share) {
       model.choose_chalk_keys(edit hand)
     } else {
       model.choose_keys(skill, edit hand)
@@ -477,4 +523,10 @@ test "the screen agrees with the model through a day with the chalk" {
   // Otherwise the counts and the flags at the end would hardly have been tried.
   expect model.right_at_first_call > 0 and model.right_marks() != model.right_at_first_call
   expect 0 < model.right_marks() < model.words.size
+}
+
+test "the screen agrees with the model through a day of taking steps back" {
+  seed = each(0..4)
+  model = expect_game_like_model(seed, rows: 22, skill: 0.7, chalking: 0.25, undoing: 0.3)
+  expect model.finds == 6
 }

@@ -64,6 +64,18 @@ fn expect_same_chalking(edit player: Player, size: (Int, Int), edit rng: Rng) {
   _ = player.press("k")
 }
 
+// Takes a few steps in the game and in its twin, and then takes back more than that. The game
+// mustn't have any step to take back yet, since a twin doesn't.
+fn expect_same_taking_back(edit player: Player, edit rng: Rng) {
+  number = player.state.workshop_number
+  var twin = sit_down()
+  twin.state = app.twin_of(player.state, number + number_gap, edit rng)
+  for keys in ["m", "\r", "k", "{right}s", "k", "z", "z", "z", "z", "z", "z"] {
+    expect without_number(player.screen_after(keys), number)
+      == without_number(twin.screen_after(keys), number + number_gap)
+  }
+}
+
 // Plays a whole game, and returns how often the request was in another drawer in the twin.
 fn expect_secret_game(seed: Int, uses_chalk: Bool = false) -> Int {
   size = if seed % 2 == 0 { (80, 24) } else { (100, 40) }
@@ -105,4 +117,21 @@ test "the screen depends only on what the player has seen" {
 
 test "marks and flags depend only on what the player has seen" {
   _ = expect_secret_game(each(0, 5, 9, 14), uses_chalk: true)
+}
+
+test "what z shows depends only on what the player has seen" {
+  seed = each(0, 7)
+  var player = sit_down(1000 + seed), rng = random.stream(seed, 1)
+  for drawer in all_drawers[seed..seed + 10] {
+    _ = player.pull(drawer)
+    expect_same_taking_back(edit player, edit rng)
+  }
+
+  for _ in 0..6 {
+    _ = player.press("c")
+    shut = all_drawers.filter(drawer => not player.state.game.opened.has(drawer))
+    _ = player.pull(shut[rng.below(shut.size)])
+    expect_same_taking_back(edit player, edit rng)
+    if player.state.game.stage is :searching(_) { _ = player.pull(player.right_drawer()) }
+  }
 }
