@@ -19,7 +19,8 @@ pub type Outcome = reopened | looked | wrong | found | refused
 
 // The workshop is private, so the screen can only show what the player has earned.
 pub type Game {
-  workshop: Workshop,
+  // Copies of a game share this, since one is kept for each step that can be taken back.
+  workshop: Frozen<Workshop>,
   rng: Rng,
   pub readonly stage: Stage = :browsing,
   pub readonly opened: List<Drawer> = [],
@@ -59,7 +60,7 @@ pub fn Game.new(seed: Int) -> Game {
 
   var rng = random.new(seed)
   workshop = Workshop.new(edit rng)
-  Game { workshop, rng }
+  Game { workshop: Frozen.of(workshop), rng }
 }
 
 pub fn Game.score(self) -> Int { @finds * points_per_find - @wrong_drawers }

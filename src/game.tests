@@ -97,5 +97,5 @@ pub fn twin_of(game: Game, edit rng: Rng) -> Game {
   system = game.revealed_system() else filing.rival_of(game.workshop.system, game.opened, edit rng)
   wanted: Item? = if game.stage is :searching(item) { item } else { none }
   restocked = workshop.restocked(game.workshop, system, game.opened, wanted, edit rng)
-  Game { ..game, workshop: restocked, rng: random.new(rng.next()) }
+  Game { ..game, workshop: Frozen.of(restocked), rng: random.new(rng.next()) }
 }
