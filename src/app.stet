@@ -55,6 +55,53 @@ pub type App {
       )
     }
   }
+  // No step that can be taken back has cost or shown the player anything that z would undo.
+  claim if @earlier is some(earlier) {
+    @workshop_number == earlier.workshop_number
+      and @game.has_same_workshop(earlier.game)
+      and not has_learned_more(@game, earlier.game)
+      and @game.looks_left == earlier.game.looks_left
+      and @game.score() == earlier.game.score()
+      and identical(@chalk.early_marks, earlier.chalk.early_marks)
+  }
+  // A step either left the game alone, or called a customer. Only one with the chalk changed a
+  // mark.
+  claim if @earlier is some(earlier) {
+    if identical(@game, earlier.game) {
+      identical(@chalk.marks, earlier.chalk.marks) or @is_holding_chalk
+    } else {
+      identical(@game, after_moving_on(earlier.game))
+        and identical(@chalk.marks, earlier.chalk.marks)
+    }
+  }
+
+// Unless it's final, whatever changes the game, the chalk, the filter or the labels is one step,
+// which keeps everything as it was. Nothing else loses a step.
+spec fn keeps_steps(state: App, before: App) -> Bool {
+  is_step = state.earlier is some(earlier) and identical(earlier.value, before)
+  if has_learned_more(state.game, before.game) {
+    state.earlier is none
+  } else if differs_beyond_selection(state, before) {
+    is_step
+  } else {
+    is_step or identical(state.earlier, before.earlier)
+  }
+}
+
+// Between the two, a drawer was opened, the first customer was called or the day ended.
+spec fn has_learned_more(played: Game, before: Game) -> Bool {
+  played.opened != before.opened
+    or (played.stage is :browsing) != (before.stage is :browsing)
+    or (played.stage is :over) != (before.stage is :over)
+}
+
+spec fn differs_beyond_selection(state: App, before: App) -> Bool {
+  not identical(state.game, before.game)
+    or not identical(state.chalk, before.chalk)
+    or state.filter != before.filter
+    or state.is_holding_chalk != before.is_holding_chalk
+    or state.is_reviewing_chalk != before.is_reviewing_chalk
+}
 
 // A number that's short enough to pass to a friend.
 pub fn random_workshop() -> Int { 1 + Random.below(999_999) }
@@ -72,6 +119,7 @@ pub fn App.start_again(edit self, workshop_number: Int) {
       and @last_pull is none
       and @chalk.marks.is_empty()
       and not @chalk.is_used
+      and @earlier is none
   } else {
     identical(self, old self)
   }
@@ -96,6 +144,8 @@ pub fn App.move(edit self, right: i8, down: i8) {
 }
 
 pub fn App.pull(edit self) {
+  claim keeps_steps(self, old self)
+
   // It pulls the selected drawer, once, and does nothing else to the game.
   claim identical(@game, after_opening(old @game, old @cursor)) and @cursor == old @cursor
 
@@ -138,6 +188,8 @@ pub fn App.refused_drawer(self) -> Drawer? {
 }
 
 pub fn App.move_on(edit self) {
+  claim keeps_steps(self, old self)
+
   // The cursor stays put, so it's no hint of where the request is.
   claim identical(@game, after_moving_on(old @game)) and @cursor == old @cursor
 
@@ -171,6 +223,7 @@ pub fn App.move_on(edit self) {
 }
 
 pub fn App.turn_filter(edit self, feature: Feature, step: i8) {
+  claim keeps_steps(self, old self)
   claim identical(self, App { ..old self, filter: @filter, earlier: @earlier })
 
   @earlier = Frozen.of(self)
@@ -187,6 +240,7 @@ fn App.thing_in_hand(self) -> Item? {
 }
 
 pub fn App.clear_filter(edit self) {
+  claim keeps_steps(self, old self)
   claim identical(self, App { ..old self, filter: Filter {}, earlier: @earlier })
 
   if not @filter.is_set() { return }
@@ -195,6 +249,7 @@ pub fn App.clear_filter(edit self) {
 }
 
 pub fn App.take_up_chalk(edit self) {
+  claim keeps_steps(self, old self)
   claim if old @game.stage is :over {
     identical(self, old self)
   } else {
@@ -215,6 +270,7 @@ pub fn App.take_up_chalk(edit self) {
 }
 
 pub fn App.put_down_chalk(edit self) {
+  claim keeps_steps(self, old self)
   claim identical(self, App {
     ..old self,
     is_holding_chalk: false,
@@ -229,6 +285,7 @@ pub fn App.put_down_chalk(edit self) {
 }
 
 pub fn App.write_mark(edit self, feature: Feature, step: i8) {
+  claim keeps_steps(self, old self)
   claim identical(self, App { ..old self, chalk: @chalk, earlier: @earlier })
   claim @chalk.differs_only_at(old @chalk, @selected())
 
@@ -238,6 +295,7 @@ pub fn App.write_mark(edit self, feature: Feature, step: i8) {
 }
 
 pub fn App.rub_out_mark(edit self) {
+  claim keeps_steps(self, old self)
   claim identical(self, App { ..old self, chalk: @chalk, earlier: @earlier })
   claim @chalk.differs_only_at(old @chalk, @selected())
 
@@ -248,6 +306,22 @@ pub fn App.rub_out_mark(edit self) {
 
 // Goes back to just before the last step. Returns false if there's none to take back.
 pub fn App.take_back(edit self) -> Bool {
+  claim match old @earlier {
+    some(earlier) => result and identical(self, earlier.value)
+    none => not result and identical(self, old self)
+  }
+
+  // It never shuts a drawer, gives back a look or a point, or returns to before the first customer
+  // or the end. The marks that were counted early stay as they were.
+  claim @game.opened == old @game.opened and @game.looks_left == old @game.looks_left
+  claim @game.score() == old @game.score()
+  claim (@game.stage is :browsing) == (old @game.stage is :browsing)
+  claim (@game.stage is :over) == (old @game.stage is :over)
+  claim identical(@chalk.early_marks, old @chalk.early_marks)
+
+  // A customer who's sent back can be called again, and then wants the same thing.
+  claim identical(@game, old @game) or identical(after_moving_on(@game), old @game)
+
   earlier = @earlier else return false
   self = copy earlier.value
   true
@@ -267,6 +341,7 @@ pub fn App.chalk_tally(self) -> Tally? {
 
 // Swaps between his labels and the player's marks, once those have been judged.
 pub fn App.swap_labels(edit self) {
+  claim keeps_steps(self, old self)
   claim identical(self, App {
     ..old self,
     is_reviewing_chalk: @is_reviewing_chalk,
