@@ -224,3 +224,11 @@ test "the letter and the chalk's keys mention z, and nothing is cut off" {
   screen = player.press(key)
   expect screen.contains(words) and not screen.contains("…")
 }
+
+test "a long run of steps can all be taken back" {
+  var player = in_workshop_7()
+  before = player.screen_after("\r")
+  _ = player.press("mkmk".repeat(500))
+  expect player.screen_after("z".repeat(2000)).runs() == before.runs()
+  expect player.press("z").contains(nothing)
+}
