@@ -47,8 +47,8 @@
   usual line back. Calling a customer, closing up or starting a new game clears it.
 - A wrong drawer shows its contents. Once every drawer is open the day ends early, and the score is
   still out of 18.
-- A customer waits until their thing is found, so the score can go below zero. The thing stays in
-  its drawer and in the notebook.
+- A customer waits until their thing is found, or z takes back their call, so the score can go below
+  zero. The thing stays in its drawer and in the notebook.
 - Opening or reopening a drawer, calling a customer or taking up the chalk clears the filter.
 - A drawer turns green when all its things pass the filter, and its dots turn yellow when only some do.
 - A filter's first value is that of the customer's request, or else of the first thing in the
@@ -73,10 +73,9 @@
 - The chalk is judged if I wrote any mark in this game, even one since rubbed out, but a mark that I took
   back counts as never written. Otherwise the end says nothing of it, and k does nothing there. A new
   game starts with no marks.
-- z leaves me as I was just before my last step, with the same place selected, the same message, and the
-  chalk in hand if it was then. Pressing it again takes back the step before. There's no redo.
+- z also brings back the message, and the chalk in hand if it was then. There's no limit to the steps.
 - One key is one step, even if it does two things. Taking up the chalk, putting it down and swapping the
-  labels are steps. Moving isn't, nor is reading the letter, nor is a key that changed nothing.
+  labels are steps.
 - Reopening a drawer, or pulling one that stays shut, is a step if it changed the message or the filter.
 - Calling any customer but the first is a step. Called again, they ask for the same thing.
 - When z can't take anything back, it changes nothing, and "Nothing to take back." stands in for the

@@ -87,6 +87,15 @@ These hold in every workshop, whatever the player does.
 - The counts are given only at the end. The first is the number of the 30 places whose mark is his label.
   The second is the same for the marks as they stood when you called the first customer.
 
+**Taking back**
+- Any action that changes a mark, the filter, the chalk in hand or the labels, or calls a customer, is one
+  step, unless it's one of the three that are final. Those leave nothing to take back, and so does a new
+  game. Moving neither adds a step nor loses one.
+- Taking a step back leaves everything exactly as it was just before it: the marks, whether any was
+  written, the filter, the selection and the earlier steps. With none to take back, it changes nothing.
+- It never shuts a drawer, changes your looks or your score, or returns to before the first customer or
+  the end. A customer whose call is taken back wants the same thing when called again.
+
 **What's chosen for the screen**
 - The notebook has just the things that you've seen and that pass the filter.
 - Unless his labels show, all shut drawers get the same color, and a face that depends only on your mark.
@@ -116,15 +125,18 @@ No index, sum or range check in the program's own code can fail.
 ## What's only tested
 - The screen, with its colors, depends only on what you've seen. At each step of 15 games it's compared
   with a twin's, whose number, system and unopened drawers are made anew. That includes pulling a
-  drawer that stays shut, in both. In four more games, both write marks all day.
+  drawer that stays shut, in both. In four more games, both write marks all day, and in two they take
+  steps back.
 - Which value a key writes, how a mark is set on a drawer's face, and that all 25 fit whole on a drawer
   and on a top.
-- The chalk is judged just when you wrote a mark, even one since rubbed out.
+- The chalk is judged just when you wrote a mark and didn't take it back, even one since rubbed out.
+- A key that changed nothing isn't a step, and a pull that only changed the message is one.
+- When "Nothing to take back." shows and goes, and that it never hides a request.
 - The words that say why a drawer stays shut, where they appear, and that they outlast the letter.
 - Each cabinet's letter and label fit whole on its top, for all 25 labels and at four window sizes.
-- The keys, the cursor, the filter, the score, the marks with their flags and counts, the notebook's order
-  and paging, and what the game says agree with a plain model through whole games, at several window
-  heights. Nothing in them is cut off.
+- The keys, the cursor, the filter, the score, the marks with their flags and counts, taking steps back,
+  the notebook's order and paging, and what the game says agree with a plain model through whole games,
+  at several window heights. Nothing in them is cut off.
 - The letter has just the sentences in a list, where each is matched by hand with a claim or a test.
 - The labels at the end, as read off the screen, lead to everything in all 25 drawers.
 - Requests can't be foretold: over thousands of games, each shut drawer is asked for about equally
