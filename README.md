@@ -60,37 +60,36 @@ These hold in every workshop, whatever the player does.
 - A drawer holds at least four different things. They share the two features of its rule, and no third.
 - Three features sort the drawers, each in at most two cabinets, and never the one that sorts the
   cabinets. At least one of them is length or wear, and those run up or down.
-- Ten looks are enough. Five fixed drawers show which features sort what, and so which others to open,
-  five at most. Any two workshops that look the same in those drawers put everything in the same place.
+- Ten well-chosen looks are enough, though not just any ten. A1, B2, C3, D4 and E5 show which features
+  sort what. At most five more drawers then leave only one possible place for everything.
 
 **The game**
-- Opening a drawer or calling a customer never changes the system, moves a thing or crashes. Nor does
-  any other action swap in another workshop before the day is over.
+- Nothing that you do during the day changes the system or moves a thing. Opening a drawer or calling a
+  customer never crashes.
 - A customer's request is in the workshop, is in no drawer that you've opened, and shares its drawer
   with at least three other things that follow the same rule.
 - The score starts at 0. The drawer that holds the request earns 3 points, any other new drawer costs 1
   while a customer waits, and reopening changes nothing.
 - You get exactly ten looks. Then exactly six customers come, unless every drawer has been opened first.
-- Asked for a drawer's contents, the rules answer only once it's opened. They give out the system only
-  at the end.
-- Pulling opens the selected drawer and no other. Moving and filtering leave the game alone, and
-  starting again does nothing until it's over.
-- Pulling a drawer that stays shut leaves the game, the score and your filter as they were. That drawer
-  is noted for the message, whatever is in it. Moving and filtering keep the note, and opening or
-  reopening a drawer, calling a customer, closing up or starting again clears it.
+- The game tells the screen what's in a drawer only once it's opened, and the system only at the end.
+- Pulling opens the selected drawer and no other. Moving and filtering cost nothing and open nothing.
+  You can't start a new game until this one is over.
+- Pulling a drawer that stays shut costs nothing and leaves your filter alone. The game remembers that
+  drawer for its "stays shut" message, whatever is inside. Moving and filtering keep the message. Opening
+  or reopening a drawer, calling a customer, closing up or starting again clears it.
 
 **The chalk**
-- Taking up the chalk, writing, rubbing out, putting it down and swapping the labels leave the game as it
-  was, and so your looks, your score and what customers will ask for.
+- Nothing that you do with the chalk changes your looks, your score or what customers will ask for.
 - Writing or rubbing out changes no mark but the selected one. Opening a drawer, calling a customer,
   moving and filtering change none. Once the day is over no mark changes, and a new game has none.
 - The counts are given only at the end. The first is the number of the 30 places whose mark is his label.
   The second is the same for the marks as they stood when you called the first customer.
 
 **Taking back**
-- Any action that changes a mark, the filter, the chalk in hand or the labels, or calls a customer, is one
-  step, unless it's one of the three that are final. Those leave nothing to take back, and so does a new
-  game. Moving neither adds a step nor loses one.
+- Changing a mark or the filter, taking up or putting down the chalk, swapping the labels and calling a
+  later customer are each one step. Moving neither adds a step nor loses one.
+- Opening a shut drawer, calling the first customer, closing up and starting a new game leave nothing to
+  take back.
 - Taking a step back leaves everything exactly as it was just before it: the marks, whether any was
   written, the filter, the selection and the earlier steps. With none to take back, it changes nothing.
 - It never shuts a drawer, changes your looks or your score, or returns to before the first customer or
@@ -98,29 +97,30 @@ These hold in every workshop, whatever the player does.
 
 **What's chosen for the screen**
 - The notebook has just the things that you've seen and that pass the filter.
-- Unless his labels show, all shut drawers get the same color, and a face that depends only on your mark.
-  A top then has its letter and your mark, and with no filter set, an opened drawer has your mark too.
+- Until his labels show, all shut drawers look alike but for your own marks, and a top has just its letter
+  and your mark. That holds again, flags aside, when you swap to your marks.
+- While your marks show and no filter is set, an opened drawer's face is made from your mark, if it has one.
 - Until the end, a mark that shows is flagged just when you've seen a thing there that lacks its value,
   and such a mark is never right. At the end, it's flagged just when it isn't his label.
-- With a filter set, even at the end, an opened drawer gets the full light just when all its things
-  match, and the partial light just when only some do.
+- With a filter set, even at the end, an opened drawer lights up fully just when all its things match,
+  and partly just when only some do.
 - At the end, unless you've swapped to your marks, each label on a cabinet or a drawer is true of
   everything that belongs there, and each base names the feature that sorts that cabinet's drawers.
-  A cabinet's label follows the letter that begins its drawers' names, which the notebook uses.
+  Each cabinet keeps the letter that the notebook uses for it.
 
 No index, sum or range check in the program's own code can fail.
 
 ## Where the proofs stop
-- They end where a text, a color, a flag or a count has been chosen. Drawing those in the right place,
-  and which key does what, are only tested. The terminal libraries are taken on trust.
-- The claims about labels use the same table of words as the notebook does. That table is only tested,
-  including that it lists length and wear in their natural order.
+- The keys are only tested: which does what, where the arrows go, and that one key is never two steps.
+- So is drawing the screen. That includes spelling out your mark on a drawer, the filter's dots, the
+  notebook's pages, the messages, and showing the true request, looks and score. The terminal libraries
+  are taken on trust.
+- The words for the values are only tested, including that length and wear read in their natural order.
 - Making a workshop draws at random until the result is suitable. That it finishes is only tested.
-- The proof about ten looks shows that the evidence is there. That a player can reason from it is tested.
-- They cover today's ways of asking the rules. That nothing else on the screen gives a secret away is
-  tested. Besides, the limits in package.stet stop the screen's code from building a workshop or a game
-  itself, as the workshop's number would let it. They don't stop view.stet, which handles the keys, from
-  trying a drawer in a copy of the game. Only the tests would catch it showing the answer.
+- Ten looks are proved to hold enough evidence. That a player can reason from it is only tested.
+- That the screen as a whole gives no secret away is only tested. The limits in package.stet stop its code
+  from rebuilding the workshop from its number. They don't stop view.stet, which handles the keys, from
+  trying a drawer in a copy of the game.
 
 ## What's only tested
 - The screen, with its colors, depends only on what you've seen. At each step of 15 games it's compared
