@@ -1,14 +1,7 @@
 # Notes
 
 ## Open questions about the spec
-- Is it right that z stops at an opened drawer, the first call and closing up? The ticket has z take back
-  "the last thing that I did", but for these three that would break the rules below, which win:
-  - Opening a shut drawer: I'd get back a look or a point, or be asked for a thing I've seen (3, 5, 6).
-  - Calling the first customer: I could hear the request, and then chalk "before the first customer" (14).
-  - Closing up: I'd be back in the day, having seen his system (6, 12, 14).
-
-  For now z says "Nothing to take back." after each, and doesn't reach past it to earlier steps. So a
-  filter that one of them cleared stays lost.
+None.
 
 ## Rules that must always hold
 1. Everything sits where the hidden system puts it, and the system has just one place for it.
@@ -73,6 +66,8 @@
 - The chalk is judged if I wrote any mark in this game, even one since rubbed out, but a mark that I took
   back counts as never written. Otherwise the end says nothing of it, and k does nothing there. A new
   game starts with no marks.
+- Since z doesn't reach past opening a shut drawer, the first call or closing up, a filter that one of
+  them cleared stays lost.
 - z also brings back the message, and the chalk in hand if it was then. There's no limit to the steps.
 - One key is one step, even if it does two things. Taking up the chalk, putting it down and swapping the
   labels are steps.
