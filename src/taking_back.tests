@@ -9,7 +9,7 @@ import ./view { Player, down, read_face, right, story_lines, up }
 const nothing = "Nothing to take back."
 
 // The values in the filter's row, such as "steel any any any bought".
-fn filter_of(screen: Frame) -> Text {
+pub fn filter_of(screen: Frame) -> Text {
   row = screen.text().lines().first_where(line => line.contains("Filter:")) else panic("no filter")
   row.words().list()[1..].join(" ")
 }

@@ -24,6 +24,8 @@ pub fn Player.screen_after(edit self, keys: Str) -> tui.Frame {
 // Returns the text on the screen after these keys are typed.
 pub fn Player.press(edit self, keys: Str) -> Text { @screen_after(keys).text() }
 
+pub fn Player.has_quit(self) -> Bool { @session.has_quit() }
+
 // The arrows that lead to a drawer, or with a row of -1 to a top.
 pub fn Player.way_to(self, cabinet: Int, row: Int) -> Text {
   across = cabinet - @state.cursor.cabinet
@@ -67,7 +69,7 @@ test "the arrows choose a drawer, and Enter or Space opens it once" {
 test "a small window says so, and takes no key but q" {
   var player = sit_down(size: each((60, 20), (79, 22), (80, 21)))
   expect player.press("\rq").contains("needs 80 columns")
-  expect player.state.game.opened.is_empty() and player.session.has_quit()
+  expect player.state.game.opened.is_empty() and player.has_quit()
 }
 
 test "an opened drawer's things are listed with all their features" {
