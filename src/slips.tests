@@ -1,8 +1,9 @@
 // One stray key doesn't cost the player the game. The examples are in workshop 7, in the smallest
 // window.
+import ./app { App }
 import ./chalking { after_ten_looks, in_workshop_7 }
 import ./taking_back { filter_of }
-import ./view { Player, story_lines }
+import ./view { Player, down, left, moments_of_day, resume, right, story_lines, up }
 
 const quit_question = "Press q again to quit."
 const new_game_question = "Press n again for a new workshop."
@@ -42,4 +43,52 @@ test "at the end, n and q each ask first, and neither answers for the other" {
 
   screen = player.press("n")
   expect screen.contains("10 looks left") and not screen.contains("again")
+}
+
+// Every printable key, and some others. Ctrl-C isn't one, since it's meant to quit at once.
+fn all_keys() -> List<Text> {
+  List.filled_by(95, index => "{Char(u8(' ' + index))}")
+    + [up, down, left, right, "\r", "\t", "\x1b", "\x7f"].map(key => "{key}")
+}
+
+// The program has ended, or the game of that moment has given way to another.
+fn has_lost_game(player: Player, moment: App) -> Bool {
+  player.has_quit()
+    or player.state.workshop_number != moment.workshop_number
+    or player.state.game.opened.size < moment.game.opened.size
+}
+
+test "at the cabinets, a game is only thrown away by q or n twice in a row" {
+  moments = moments_of_day(each(1, 2)).filter(moment => not moment.is_reading_letter)
+  for index, key in all_keys() {
+    // Each key is tried at the end, and at every tenth moment before it.
+    for age, moment in moments {
+      if (age + index) % 10 != 0 and moment.game.stage is not :over and key is not "q" | "n" {
+        continue
+      }
+
+      var player = resume(moment)
+      _ = player.press(key)
+      expect not has_lost_game(player, moment)
+      _ = player.press(key)
+      expect has_lost_game(player, moment)
+        == (key == "q" or (key == "n" and moment.game.stage is :over))
+    }
+  }
+}
+
+test "any other key withdraws a question, and does just what it would have done" {
+  (asking_key, is_over) = each(("q", false), ("q", true), ("n", true))
+  moments = moments_of_day(3)
+    .filter(moment => not moment.is_reading_letter and (moment.game.stage is :over) == is_over)
+  for index, key in all_keys().filter(each => each != asking_key) {
+    moment = moments[index % moments.size]
+    var player = resume(moment), unasked = resume(moment)
+    _ = player.press(asking_key)
+    expect player.screen_after(key).runs() == unasked.screen_after(key).runs()
+    expect not has_lost_game(player, moment)
+
+    // The question wasn't a step, and z doesn't bring it back.
+    expect player.screen_after("z").runs() == unasked.screen_after("z").runs()
+  }
 }

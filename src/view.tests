@@ -53,6 +53,34 @@ fn Player.wanted(self) -> Item {
 
 pub fn Player.right_drawer(self) -> Drawer { game.right_drawer_in(@state.game) }
 
+// A player who carries on from this moment, in the smallest window.
+pub fn resume(moment: App) -> Player { Player { state: moment, session: ui.Session.new((80, 22)) } }
+
+// The moments of a day that's played at random. At every stage it has some with a filter, with the
+// chalk and in the letter, and some that z has brought back.
+pub fn moments_of_day(seed: Int) -> List<App> {
+  var player = resume(App.new(seed)), hand = random.stream(seed, 1), moments = List<App>()
+  keys = [up, down, left, right, "m", "W", "x", "z", "z", "k", "k", "k", "?"]
+  loop {
+    for _ in 0..if player.state.game.stage is :over { 8 } else { 3 } {
+      moments.push(player.state)
+      _ = player.press(keys[hand.below(keys.size)])
+    }
+
+    moments.push(player.state)
+    if player.state.is_reading_letter { _ = player.press("?") }
+    if player.state.is_holding_chalk { _ = player.press("k") }
+    played = player.state.game
+    shut = all_drawers.filter(drawer => not played.opened.has(drawer))
+    _ = match played.stage {
+      :over => return moments
+      _ if played.can_move_on() => player.press("c")
+      :searching(_) if hand.chance(0.7) => player.pull(player.right_drawer())
+      else => player.pull(shut[hand.below(shut.size)])
+    }
+  }
+}
+
 test "a game begins with 25 shut drawers" {
   var player = sit_down()
   screen = player.press("")
