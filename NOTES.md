@@ -27,6 +27,9 @@ None.
 14. Both counts of my chalk at the end are true.
 15. A mark or a filter that z brings back is exactly the one that I had.
 16. If I never press z, the game plays as it would without that key.
+17. At the cabinets, no single key but Ctrl-C throws my game away.
+18. A question changes nothing in my game, never hides a request, and tells me nothing about a shut
+    drawer's contents.
 
 ## Other rules that a player would notice
 - A drawer holds four or five different things. They share two features, and never a third.
@@ -78,5 +81,7 @@ None.
 - z does nothing while I read the letter. A new game starts with nothing to take back.
 - The notebook gives up a row to the chalk's keys while I hold it, and to its counts at the end.
 - The workshop's number stays on show throughout the game, and replaying a workshop is allowed.
-- In a window that's too small, only q works until it's made larger.
-- Nothing is saved, and q quits at once.
+- In a window that's too small, only q works until it's made larger. Any other key there still counts
+  as my next key, so it withdraws a question. Resizing doesn't.
+- At the end, the line "Press n for a new workshop, or q to quit." stays under a question.
+- Nothing is saved.

@@ -21,6 +21,11 @@ It needs a terminal of at least 80 columns and 22 rows.
 | `n` | Start a new game, once this one is over |
 | `?`, `q` | Read the carpenter's letter, or quit |
 
+At the cabinets, `q` and `n` ask first, on the second line under the cabinets. Press the same key again
+to go ahead. Any other key withdraws the question and does its own job. Asking isn't a step, and `z`
+never brings a question back. `q` quits at once in the letter and in too small a window, and Ctrl-C
+does anywhere.
+
 One feature sorts the cabinets, and within each cabinet another sorts the drawers. Wherever he sorts
 by the same feature he keeps the same order, so one cabinet can give away another.
 

@@ -7,13 +7,19 @@ import ./notebook { Filter }
 
 const top_level = -1
 
+// Something that can't be taken back, and so may be asked about first.
+pub type Question = quit | start_again
+
+// What the last key came to, where that matters to the screen or to the next key.
+pub type LastKey = ordinary | nothing_to_take_back | asked(Question)
+
 pub type App {
   // The seed of the game, by which it can be played again.
   pub readonly workshop_number: Int,
   pub readonly game: Game,
   pub is_reading_letter: Bool = false,
-  // The last key was z, and there was nothing to take back.
-  pub is_take_back_refused: Bool = false,
+  // Each key clears this before it does its job, so no step keeps it.
+  pub last_key: LastKey = :ordinary,
   pub readonly cursor: Drawer = Drawer { cabinet: 0, row: 0 },
   pub readonly filter: Filter = Filter {},
   // The drawer that was last pulled, and what came of it.
@@ -108,6 +114,39 @@ pub fn random_workshop() -> Int { 1 + Random.below(999_999) }
 
 pub fn App.new(workshop_number: Int) -> App {
   App { workshop_number, game: Game.new(workshop_number) }
+}
+
+// Every key comes here first, with the question that it could raise. Returns true if that's asked,
+// in which case the key must do nothing else.
+pub fn App.begin_key(edit self, question: Question?) -> Bool {
+  // A question changes nothing in the game and isn't a step. The next key withdraws it.
+  claim identical(self, App { ..old self, last_key: @last_key })
+  claim if result {
+    question is some(asked) and @last_key == :asked(asked)
+  } else {
+    @last_key is :ordinary
+  }
+
+  // A game can only be thrown away straight after that very question, and then always can be.
+  claim if question == :quit { result == (old @last_key != :asked(:quit)) }
+  claim if question == :start_again {
+    result == (@game.stage is :over and old @last_key != :asked(:start_again))
+  }
+
+  @last_key = if question is some(raised) and @should_ask(raised) {
+    :asked(raised)
+  } else {
+    :ordinary
+  }
+
+  @last_key is :asked(_)
+}
+
+fn App.should_ask(self, question: Question) -> Bool {
+  @last_key != :asked(question) and match question {
+    :quit => true
+    :start_again => @game.stage is :over
+  }
 }
 
 // Starts a new game, if this one is over.

@@ -284,7 +284,7 @@ test "while the marks show, the other keys work as usual and change none" {
 
 test "a new game starts with no marks" {
   var player = at_end_with_mixed_marks()
-  screen = player.screen_after(each("n", "kn"))
+  screen = player.screen_after(each("nn", "knn"))
   expect screen.text().count("╺━╸") == 25 and read_tops(screen) == ["A", "B", "C", "D", "E"]
 
   _ = player.open_shop()

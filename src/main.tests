@@ -10,20 +10,26 @@ with Env = FakeEnv.new(),
   Stdout, Console = FakeStdout.new(),
   Terminal = FakeTerminal.new()
 
-test "q quits, and the terminal is put back" {
+test "q twice quits, and the terminal is put back" {
   // If the q were lost, the program would rightly keep running.
   run_as_written()
   Stdin.after(1s, "\r")
-  Stdin.after(2s, "q")
+  Stdin.after(2s, "qq")
   expect main() == 0 and Terminal.mode is :normal
   expect Stdout.out.contains("Carpenter")
+}
+
+test "one q quits from the opening letter" {
+  run_as_written()
+  Stdin.after(1s, "q")
+  expect main() == 0
 }
 
 test "--workshop chooses the game" {
   run_as_written()
   Env.arguments = ["--workshop", "4821"]
   Stdin.after(1s, "\r")
-  Stdin.after(2s, "q")
+  Stdin.after(2s, "qq")
   expect main() == 0 and Stdout.out.contains("No. 4821")
 }
 
@@ -32,7 +38,7 @@ test "without --workshop, chance chooses the game" {
   drawn = each(4820, 77_776)
   Random.below.answer_next(drawn)
   Stdin.after(1s, "\r")
-  Stdin.after(2s, "q")
+  Stdin.after(2s, "qq")
   expect main() == 0 and Stdout.out.contains("No. {drawn + 1}")
 }
 
@@ -41,9 +47,9 @@ test "a workshop that isn't a number is refused before the screen is taken over"
   expect main() == 2 and not Stdout.out.contains("Carpenter")
 }
 
-test "Ctrl-C isn't a success" {
+test "Ctrl-C quits at once, anywhere, and isn't a success" {
   run_as_written()
-  Stdin.after(1s, "\x03")
+  Stdin.after(1s, each("", "\r", "\rk", "\rq") + "\x03")
   expect main() == 130
 }
 

@@ -45,6 +45,29 @@ test "at the end, n and q each ask first, and neither answers for the other" {
   expect screen.contains("10 looks left") and not screen.contains("again")
 }
 
+test "q quits at once in the letter, and in too small a window" {
+  var player = in_workshop_7()
+  match each((0, 0), (1, 1), (79, 22), (80, 21), (80, 22)) {
+    (80, 22) => _ = player.press("?")
+    size => player.resize(size)
+  }
+
+  _ = player.press("q")
+  expect player.has_quit()
+}
+
+test "a key withdraws a question even in too small a window, and resizing doesn't" {
+  key = each("", "x")
+  var player = in_workshop_7()
+  _ = player.press("q")
+  player.resize((60, 20))
+  _ = player.press(key)
+  player.resize((80, 22))
+  expect (second_line(edit player, "") == quit_question) == (key == "")
+  _ = player.press("q")
+  expect player.has_quit() == (key == "")
+}
+
 // Every printable key, and some others. Ctrl-C isn't one, since it's meant to quit at once.
 fn all_keys() -> List<Text> {
   List.filled_by(95, index => "{Char(u8(' ' + index))}")

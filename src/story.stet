@@ -32,8 +32,18 @@ pub fn narration(state: App) -> [Line; 2] {
   }
 
   // A customer speaks in the first line, so that's never the one to give way.
-  if state.is_take_back_refused { lines[1] = Line { text: "Nothing to take back." } }
+  if reply(state) is some(text) { lines[1] = Line { text } }
   lines
+}
+
+// What's said in answer to the last key, until the next.
+fn reply(state: App) -> Text? {
+  match state.last_key {
+    :ordinary => none
+    :nothing_to_take_back => "Nothing to take back."
+    :asked(:quit) => "Press q again to quit."
+    :asked(:start_again) => "Press n again for a new workshop."
+  }
 }
 
 fn browsing(state: App) -> [Line; 2] {

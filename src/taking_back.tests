@@ -104,7 +104,7 @@ test "the chalk is judged only for a mark that wasn't taken back" {
   player.serve("E4 D4 E1 C2 E3 D3")
   screen = player.press("")
   expect screen.contains("You scored 18 out of 18") and screen.contains("Your chalk") == is_judged
-  expect player.press("nz").contains(nothing)
+  expect player.press("nnz").contains(nothing)
 }
 
 test "at the end, z takes back a filter and a swap of the labels" {
@@ -173,7 +173,7 @@ test "the words never hide a customer's request" {
 
 test "a new game starts with nothing to take back" {
   var player = at_end_with_mixed_marks()
-  screen = player.press(each("", "km") + "nz")
+  screen = player.press(each("", "km") + "nnz")
   expect screen.contains(nothing) and screen.contains("10 looks left")
 }
 

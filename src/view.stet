@@ -1,7 +1,7 @@
 // How the screen is laid out, and what each key does.
 import extra/term_ui as ui
 import extra/tui { Style }
-import ./app { App, random_workshop }
+import ./app { App, Question, random_workshop }
 import ./cabinets_view
 import ./game { Game, customer_count }
 import ./items { Feature }
@@ -19,8 +19,18 @@ const muted = Style { dim: true }
 pub fn show(edit state: App) {
   if ui.is_pressed(:char('q')) { ui.quit() }
   ui.with_size((columns, rows) => {
+    is_too_small = columns < min_columns or rows < min_rows
+
+    // This sees each key before any other handler, and keeps from them one that asks a question.
+    // Nothing is asked where it couldn't be read.
+    ui.intercept_keys(event => {
+      state.begin_key(
+        if is_too_small or state.is_reading_letter { none } else { question_of(event) }
+      )
+    })
+
     // The other keys are ignored, so that nobody spends a look that they can't see.
-    if columns < min_columns or rows < min_rows {
+    if is_too_small {
       return ui.text(
         "The workshop needs {min_columns} columns and {min_rows} rows. Press q to quit."
       )
@@ -35,6 +45,12 @@ pub fn show(edit state: App) {
       ui.spacer()
     })
   })
+}
+
+table question_of(event: tui.Event) -> Question? {
+  :key(:char('q'), :plain) => :quit
+  :key(:char('n'), :plain) => :start_again
+  else                     => none
 }
 
 fn read_letter(edit state: App) {
@@ -78,19 +94,13 @@ fn chalk_keys() {
 }
 
 fn handle_keys(edit state: App) {
-  // Any key clears "Nothing to take back.", and then goes on to do its own job, if it has one.
-  ui.intercept_keys(_ => {
-    state.is_take_back_refused = false
-    false
-  })
-
   if ui.is_pressed(:left) { state.move(-1, 0) }
   if ui.is_pressed(:right) { state.move(1, 0) }
   if ui.is_pressed(:up) { state.move(0, -1) }
   if ui.is_pressed(:down) { state.move(0, 1) }
   if ui.is_pressed(:char('c')) { state.move_on() }
   if ui.is_pressed(:char('n')) { state.start_again(random_workshop()) }
-  if ui.is_pressed(:char('z')) { state.is_take_back_refused = not state.take_back() }
+  if ui.is_pressed(:char('z')) and not state.take_back() { state.last_key = :nothing_to_take_back }
   if ui.is_pressed(:char('?')) { state.is_reading_letter = true }
   if state.is_holding_chalk { handle_chalk_keys(edit state) } else { handle_usual_keys(edit state) }
 }

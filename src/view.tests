@@ -26,6 +26,11 @@ pub fn Player.press(edit self, keys: Str) -> Text { @screen_after(keys).text() }
 
 pub fn Player.has_quit(self) -> Bool { @session.has_quit() }
 
+pub fn Player.resize(edit self, size: (Int, Int)) {
+  @session.resize(size)
+  _ = @press("")
+}
+
 // The arrows that lead to a drawer, or with a row of -1 to a top.
 pub fn Player.way_to(self, cabinet: Int, row: Int) -> Text {
   across = cabinet - @state.cursor.cabinet
@@ -423,15 +428,15 @@ test "at the end, the message stays until another drawer is pulled or a new game
   filter = player.state.filter
   expect story_lines(player.press(" "))[2].starts_with("The day is over, so D2 stays shut.")
   expect filter.is_set() and player.state.filter == filter
-  expect not player.press("n").contains("stays shut")
+  expect not player.press("nn").contains("stays shut")
 }
 
 test "n starts a new game, but only once this one is over" {
   var player = sit_down(-1)
-  expect player.press("\rn").contains("9 looks left")
+  expect player.press("\rnn").contains("9 looks left")
   _ = player.open_shop()
   _ = player.serve_everyone()
-  screen = player.press("n")
+  screen = player.press("nn")
   expect screen.contains("10 looks left") and screen.count("╺━╸") == 25
   expect player.state.workshop_number > 0
 }
@@ -443,7 +448,7 @@ test "each new game is in another workshop" {
   finished = copy player.state
   numbers = List.filled_by(5, _ => {
     player.state = finished
-    _ = player.press("n")
+    _ = player.press("nn")
     player.state.workshop_number
   })
 
