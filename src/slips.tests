@@ -1,7 +1,7 @@
 // One stray key doesn't cost the player the game. The examples are in workshop 7, in the smallest
 // window.
 import ./app { App }
-import ./chalking { after_ten_looks, in_workshop_7 }
+import ./chalking { after_ten_looks, front, in_workshop_7, walk_to }
 import ./taking_back { filter_of }
 import ./view { Player, down, left, moments_of_day, resume, right, story_lines, up }
 
@@ -66,6 +66,50 @@ test "a key withdraws a question even in too small a window, and resizing doesn'
   expect (second_line(edit player, "") == quit_question) == (key == "")
   _ = player.press("q")
   expect player.has_quit() == (key == "")
+}
+
+// As the program starts.
+fn on_opening_letter() -> Player {
+  var player = in_workshop_7()
+  player.state.is_reading_letter = true
+  player
+}
+
+test "a second Enter on the opening letter asks before it spends a look" {
+  var player = on_opening_letter()
+  expect second_line(edit player, "\r\r") == "Press Enter again to open A1."
+  expect player.press("").contains("10 looks left")
+  expect player.press(" ").contains("9 looks left")
+
+  var mover = on_opening_letter()
+  expect story_lines(mover.press("\r{right}\r"))[0].starts_with("You open B1.")
+}
+
+test "one Enter too many after the chalk or the letter asks before it costs a point" {
+  var player = after_ten_looks()
+  before = story_lines(player.press("c"))
+  expect before[0].starts_with("The doctor") and before[2].starts_with("Find: knotted line")
+  walk_to(edit player, "C1")
+  for keys in ["km\r\r", "?\r\r", "kmzz\r"] {
+    screen = player.screen_after("{keys}")
+    expect story_lines(screen.text()) == [before[0], "Press Enter again to open C1.", before[2]]
+    expect front(screen, "C1") == "╺━ bone ━━╸" and screen.text().contains("Score 0")
+  }
+
+  screen = player.press("kk\r")
+  expect screen.contains("It isn't in C1") and screen.contains("Score -1")
+}
+
+test "there's no question about a drawer that would stay shut, or that's open already" {
+  var player = after_ten_looks()
+  for (name, event) in [
+    ("C1", "You have no looks left, so C1 stays shut."),
+    ("A1", "You look through A1 again, which is free."),
+  ] {
+    walk_to(edit player, name)
+    lines = story_lines(player.press("k\r\r"))
+    expect lines[0] == event and lines[1].starts_with("Study your notebook")
+  }
 }
 
 // Every printable key, and some others. Ctrl-C isn't one, since it's meant to quit at once.
