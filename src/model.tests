@@ -1,6 +1,6 @@
 // Plays whole games from the keyboard, and compares each screen with a plain model of what
 // README.md and NOTES.md say. The model is told what's in the drawers at the start, and what each
-// customer asks for. It keeps its own cursor, filter, score, marks and past.
+// customer asks for. It keeps its own cursor, filter, score, marks, questions and past.
 import random { Rng }
 import extra/tui { Frame }
 import ./filing { Drawer, all_drawers }
@@ -34,7 +34,12 @@ type Model {
   shows_marks_at_end: Bool = false,
   // The model as it was before each step that can be taken back, the latest last.
   past: List<Model> = [],
-  says_nothing_to_take_back: Bool = false,
+  is_in_letter: Bool = false,
+  // The last key was an Enter or Space that left the letter, or an Enter, Space or z that put down
+  // the chalk.
+  is_just_back: Bool = false,
+  // What stands in for the second line under the cabinets.
+  reply: Text? = none,
   // What each customer asked for, which z doesn't make the model forget.
   requests: Map<Int, Item> = Map(),
 }
@@ -43,9 +48,39 @@ const filter_keys = ["m", "u", "l", "w", "s"]
 
 // `request` is what the game says is wanted after this key.
 fn Model.press(edit self, key: Str, request: Item?) {
-  @says_nothing_to_take_back = key == "z" and @past.is_empty()
+  question = @question_for(key)
+  (@reply, @is_just_back) = (question, false)
+  if question is not none { return }
+  if @is_in_letter or key == "?" {
+    @is_just_back = key is "\r" | " "
+    @is_in_letter = not (@is_in_letter and key is "\r" | " " | "?")
+    return
+  }
+
+  had_chalk = @chalk_at is not none
+  @step(key, request)
+  @is_just_back = had_chalk and @chalk_at is none and key is "\r" | " " | "z"
+}
+
+// The model doesn't follow a q or an n that goes ahead, so it's never given either twice in a row.
+fn Model.question_for(self, key: Str) -> Text? {
+  if @is_in_letter { return none }
+  if key == "q" { return "Press q again to quit." }
+  if key == "n" and @phase is :closed { return "Press n again for a new workshop." }
+  if key is not "\r" | " " or not @is_just_back { return none }
+
+  var trial = Model { ..self, past: [] }
+  trial.play(key, none)
+  if trial.opened == @opened { none } else { "Press Enter again to open {name_of(@cursor)}." }
+}
+
+fn Model.step(edit self, key: Str, request: Item?) {
   if key == "z" {
-    if @past.pop() is some(before) { self = Model { ..before, past: @past, requests: @requests } }
+    match @past.pop() {
+      some(before) => self = Model { ..before, past: @past, requests: @requests }
+      none => @reply = "Nothing to take back."
+    }
+
     return
   }
 
@@ -296,8 +331,7 @@ fn Model.key_lines(self) -> List<Text> {
 }
 
 fn Model.expect_story(self, event: Str, advice: Str) {
-  expect (advice == "Nothing to take back.") == @says_nothing_to_take_back
-  if not @says_nothing_to_take_back { @expect_advice(advice) }
+  if @reply is some(reply) { expect advice == reply } else { @expect_advice(advice) }
   match @phase {
     :looking => expect event.starts_with(@news)
     :waiting(_) => expect event.contains(" comes in.")
@@ -315,7 +349,9 @@ fn Model.expect_story(self, event: Str, advice: Str) {
 
 fn Model.expect_advice(self, advice: Str) {
   expect match @phase {
-    :looking => advice.contains("press c") == (@opened.size == 10)
+    :looking if @opened.size == 10 => advice.starts_with("Study your notebook, then press c")
+    :looking if @opened.size == 0 => advice.starts_with("Choose a drawer with the arrows")
+    :looking => advice.starts_with("Filter with m, u, l, w or s")
     :waiting(_) => advice.starts_with(@news)
     :served(_) if @finds == 6 => advice.starts_with("That was the last customer.")
     :served(_) if @opened.size == 25 => advice.starts_with("Every drawer is open")
@@ -474,14 +510,24 @@ fn Model.choose_chalk_keys(self, edit hand: Rng) -> List<Text> {
   List.filled_by(1 + hand.below(4), _ => "{keys[hand.below(keys.size)]}")
 }
 
+// A few keys for a player whose fingers slip: some way out of the letter or the chalk, or none, and
+// then keys that may ask a question or answer one.
+fn choose_slips(edit hand: Rng) -> List<Text> {
+  ways_back = ["x", "?\r", "? ", "??", "?z\r", "k\r", "k ", "kk", "kz", "kmzz", "k?\r\r"]
+  slips = ["\r", " ", "\r\r", "\r ", " \r", "\rz", "\rp\r", "p\r", "q", "n", "qn\r", "\rqz"]
+  keys = "{ways_back[hand.below(ways_back.size)]}{slips[hand.below(slips.size)]}"
+  keys.char_list().map(key => "{key}")
+}
+
 // Returns the model as it is a few keys after the end of the game. `chalking` is the share of the
-// turns that go to the chalk, and `undoing` of those that go to z.
+// turns that go to the chalk, `undoing` of those that go to z, and `slipping` of those that slip.
 fn expect_game_like_model(
   seed: Int,
   rows: Int,
   skill: F64,
   chalking: F64? = none,
   undoing: F64? = none,
+  slipping: F64? = none,
 ) -> Model {
   var player = sit_down(seed, size: (80, rows)), hand = random.stream(seed, 1), turns_after_end = 0
   var model = Model {
@@ -489,7 +535,9 @@ fn expect_game_like_model(
   }
 
   while turns_after_end < if chalking is none { 5 } else { 25 } {
-    keys: List<Text> = if undoing is some(share) and hand.chance(share) {
+    keys: List<Text> = if slipping is some(share) and hand.chance(share) {
+      choose_slips(edit hand)
+    } else if undoing is some(share) and hand.chance(share) {
       List.filled(1 + hand.below(3), "z")
     } else if chalking is some(share) and hand.chance(share) {
       model.choose_chalk_keys(edit hand)
@@ -501,6 +549,7 @@ fn expect_game_like_model(
     request: Item? = if player.state.game.stage is :searching(item) { item } else { none }
     for key in keys { model.press(key, request) }
     model.expect_screen(screen)
+    expect not player.has_quit()
     if model.phase is :closed { turns_after_end += 1 }
   }
 
@@ -529,4 +578,9 @@ test "the screen agrees with the model through a day of taking steps back" {
   seed = each(0..4)
   model = expect_game_like_model(seed, rows: 22, skill: 0.7, chalking: 0.25, undoing: 0.3)
   expect model.finds == 6
+}
+
+test "the screen agrees with the model through a day of slips" {
+  seed = each(0..6)
+  _ = expect_game_like_model(seed, rows: 22, skill: 0.7, chalking: 0.1, undoing: 0.1, slipping: 0.4)
 }

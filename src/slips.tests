@@ -159,3 +159,52 @@ test "any other key withdraws a question, and does just what it would have done"
     expect player.screen_after("z").runs() == unasked.screen_after("z").runs()
   }
 }
+
+// The drawers that have been opened, the looks that are left and the score.
+fn standing(player: Player) -> (Int, Int, Int) {
+  played = player.state.game
+  (played.opened.size, played.looks_left, played.score())
+}
+
+test "Enter or Space asks just when it could be one too many, and would open a drawer" {
+  (way_back, should_ask) = each(
+    ("?\r", true),
+    ("? ", true),
+    ("km\r", true),
+    ("k{up.repeat(5)} ", true),
+    ("kmzz", true),
+    ("k?\r\r", true),
+    ("??", false),
+    ("?\x1b", false),
+    ("kk", false),
+    ("kc", false),
+    ("mz", false),
+    ("?\rp", false),
+  )
+  moments = moments_of_day(4).filter(moment => {
+    not moment.is_reading_letter and not moment.is_holding_chalk and moment.game.stage is not :over
+  })
+
+  var questions = 0
+  for index, moment in moments {
+    (pull, answer) = [("\r", "\r"), ("\r", " "), (" ", "\r"), (" ", " ")][index % 4]
+    var player = resume(moment)
+    _ = player.press(way_back)
+    before = standing(player)
+
+    // A key that does nothing shows that this pull is meant.
+    var sure = resume(player.state)
+    pulled = sure.screen_after("p{pull}")
+    if should_ask and standing(sure) != before {
+      expect second_line(edit player, pull)
+        == "Press Enter again to open {player.state.cursor.name()}."
+      expect standing(player) == before
+      expect player.screen_after(answer).runs() == pulled.runs()
+      questions += 1
+    } else {
+      expect player.screen_after(pull).runs() == pulled.runs()
+    }
+  }
+
+  expect (questions > 0) == should_ask
+}
