@@ -82,6 +82,6 @@ None.
 - The notebook gives up a row to the chalk's keys while I hold it, and to its counts at the end.
 - The workshop's number stays on show throughout the game, and replaying a workshop is allowed.
 - In a window that's too small, only q works until it's made larger. Any other key there still counts
-  as my next key, so it withdraws a question. Resizing doesn't.
+  as a key, so it withdraws a question, and an Enter after it isn't asked about. Resizing isn't a key.
 - At the end, the line "Press n for a new workshop, or q to quit." stays under a question.
 - Nothing is saved.

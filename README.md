@@ -21,11 +21,6 @@ It needs a terminal of at least 80 columns and 22 rows.
 | `n` | Start a new game, once this one is over |
 | `?`, `q` | Read the carpenter's letter, or quit |
 
-At the cabinets, `q` and `n` ask first, on the second line under the cabinets. Press the same key again
-to go ahead. Any other key withdraws the question and does its own job. Asking isn't a step, and `z`
-never brings a question back. `q` quits at once in the letter and in too small a window, and Ctrl-C
-does anywhere.
-
 One feature sorts the cabinets, and within each cabinet another sorts the drawers. Wherever he sorts
 by the same feature he keeps the same order, so one cabinet can give away another.
 
@@ -56,6 +51,17 @@ the letter and a key that changed nothing aren't steps. A mark that you take bac
 
 Three things are final, since you can't forget what they show you: opening a shut drawer, calling the
 first customer and closing up. `z` goes back no further than the last of those.
+
+## When the game asks first
+A key that you may have hit by mistake asks on the second line under the cabinets. Press it again to go
+ahead. Any other key withdraws the question and does its own job. Asking isn't a step, and `z` never
+brings a question back.
+
+- `q` asks at the cabinets. It quits at once in the letter and in too small a window, and Ctrl-C does
+  anywhere.
+- `n` asks once the day is over.
+- Enter or Space asks if it would open a shut drawer, and the key just before was an Enter or Space that
+  left the letter, or an Enter, Space or `z` that put down the chalk. Either of them then opens it.
 
 ## What's proved
 These hold in every workshop, whatever the player does.

@@ -8,10 +8,14 @@ import ./notebook { Filter }
 const top_level = -1
 
 // Something that can't be taken back, and so may be asked about first.
-pub type Question = quit | start_again
+pub type Question = quit | start_again | open
 
 // What the last key came to, where that matters to the screen or to the next key.
-pub type LastKey = ordinary | nothing_to_take_back | asked(Question)
+pub type LastKey =
+  | ordinary
+  | nothing_to_take_back
+  | came_back  // It left the letter or put down the chalk, and the next Enter may be one too many.
+  | asked(Question)
 
 pub type App {
   // The seed of the game, by which it can be played again.
@@ -133,6 +137,14 @@ pub fn App.begin_key(edit self, question: Question?) -> Bool {
     result == (@game.stage is :over and old @last_key != :asked(:start_again))
   }
 
+  // A pull is asked about just when it may be one too many, and would open a shut drawer.
+  claim if question == :open {
+    result
+      == (old @last_key is :came_back
+        and not @is_holding_chalk
+        and after_opening(@game, @cursor).opened != @game.opened)
+  }
+
   @last_key = if question is some(raised) and @should_ask(raised) {
     :asked(raised)
   } else {
@@ -146,6 +158,7 @@ fn App.should_ask(self, question: Question) -> Bool {
   @last_key != :asked(question) and match question {
     :quit => true
     :start_again => @game.stage is :over
+    :open => @last_key is :came_back and not @is_holding_chalk and @game.would_open(@cursor)
   }
 }
 

@@ -92,6 +92,11 @@ pub fn Game.revealed_system(self) -> System? {
   if @stage is :over { @workshop.system } else { none }
 }
 
+// Whether pulling this drawer would open it for the first time.
+pub fn Game.would_open(self, drawer: Drawer) -> Bool {
+  not @opened.has(drawer) and (@looks_left > 0 or @stage is :searching(_))
+}
+
 pub fn Game.open(edit self, drawer: Drawer) -> Outcome {
   claim never panics
 

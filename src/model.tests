@@ -567,7 +567,7 @@ test "the screen agrees with the model when wrong guesses end the day early" {
 
 test "the screen agrees with the model through a day with the chalk" {
   rows = each(22, 23, 32)
-  model = expect_game_like_model(seed: rows, rows, skill: 0.7, chalking: 0.5)
+  model = expect_game_like_model(seed: 100 + rows, rows, skill: 0.7, chalking: 0.5)
 
   // Otherwise the counts and the flags at the end would hardly have been tried.
   expect model.right_at_first_call > 0 and model.right_marks() != model.right_at_first_call

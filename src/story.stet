@@ -39,10 +39,11 @@ pub fn narration(state: App) -> [Line; 2] {
 // What's said in answer to the last key, until the next.
 fn reply(state: App) -> Text? {
   match state.last_key {
-    :ordinary => none
+    :ordinary | :came_back => none
     :nothing_to_take_back => "Nothing to take back."
     :asked(:quit) => "Press q again to quit."
     :asked(:start_again) => "Press n again for a new workshop."
+    :asked(:open) => "Press Enter again to open {state.cursor.name()}."
   }
 }
 

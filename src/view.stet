@@ -50,12 +50,16 @@ pub fn show(edit state: App) {
 table question_of(event: tui.Event) -> Question? {
   :key(:char('q'), :plain) => :quit
   :key(:char('n'), :plain) => :start_again
+  :key(:enter, :plain)     => :open
+  :key(:char(' '), :plain) => :open
   else                     => none
 }
 
 fn read_letter(edit state: App) {
-  for key in [tui.Key.enter, :escape, :char(' '), :char('?')] {
-    if ui.is_pressed(key) { state.is_reading_letter = false }
+  if ui.is_pressed(:escape) or ui.is_pressed(:char('?')) { state.is_reading_letter = false }
+  if is_enter_or_space_pressed() {
+    state.is_reading_letter = false
+    state.last_key = :came_back
   }
 
   letter.show()
@@ -100,13 +104,22 @@ fn handle_keys(edit state: App) {
   if ui.is_pressed(:down) { state.move(0, 1) }
   if ui.is_pressed(:char('c')) { state.move_on() }
   if ui.is_pressed(:char('n')) { state.start_again(random_workshop()) }
-  if ui.is_pressed(:char('z')) and not state.take_back() { state.last_key = :nothing_to_take_back }
+  if ui.is_pressed(:char('z')) { take_back(edit state) }
   if ui.is_pressed(:char('?')) { state.is_reading_letter = true }
   if state.is_holding_chalk { handle_chalk_keys(edit state) } else { handle_usual_keys(edit state) }
 }
 
+fn take_back(edit state: App) {
+  had_chalk = state.is_holding_chalk
+  if not state.take_back() {
+    state.last_key = :nothing_to_take_back
+  } else if had_chalk and not state.is_holding_chalk {
+    state.last_key = :came_back
+  }
+}
+
 fn handle_usual_keys(edit state: App) {
-  if ui.is_pressed(:enter) or ui.is_pressed(:char(' ')) { state.pull() }
+  if is_enter_or_space_pressed() { state.pull() }
   if ui.is_pressed(:char('k')) {
     if state.game.stage is :over { state.swap_labels() } else { state.take_up_chalk() }
   }
@@ -116,13 +129,17 @@ fn handle_usual_keys(edit state: App) {
 }
 
 fn handle_chalk_keys(edit state: App) {
-  for key in [tui.Key.enter, :char(' '), :char('k')] {
-    if ui.is_pressed(key) { state.put_down_chalk() }
+  if ui.is_pressed(:char('k')) { state.put_down_chalk() }
+  if is_enter_or_space_pressed() {
+    state.put_down_chalk()
+    state.last_key = :came_back
   }
 
   if ui.is_pressed(:char('x')) { state.rub_out_mark() }
   if pressed_feature() is some((feature, step)) { state.write_mark(feature, step) }
 }
+
+fn is_enter_or_space_pressed() -> Bool { ui.is_pressed(:enter) or ui.is_pressed(:char(' ')) }
 
 // The feature whose initial was pressed, and a step through its values, which Shift turns backward.
 fn pressed_feature() -> (Feature, i8)? {

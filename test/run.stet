@@ -33,6 +33,8 @@ fn main() {
   terminal.add("\r".bytes)
   wait_for(terminal, edit screen, "10 looks left")
   terminal.add("\r".bytes)
+  wait_for(terminal, edit screen, "Press Enter again to open A1.")
+  terminal.add("\r".bytes)
   wait_for(terminal, edit screen, "9 looks left")
   terminal.add("k".bytes)
   wait_for(terminal, edit screen, "Chalk in hand")
