@@ -350,6 +350,7 @@ fn Model.expect_story(self, event: Str, advice: Str) {
 fn Model.expect_advice(self, advice: Str) {
   expect match @phase {
     :looking if @opened.size == 10 => advice.starts_with("Study your notebook, then press c")
+    :looking if @chalk_at is not none => advice.starts_with("Write a guess with m, u, l, w or s")
     :looking if @opened.size == 0 => advice.starts_with("Choose a drawer with the arrows")
     :looking => advice.starts_with("Filter with m, u, l, w or s")
     :waiting(_) => advice.starts_with(@news)
