@@ -30,6 +30,7 @@ None.
 17. At the cabinets, no single key but Ctrl-C throws my game away.
 18. A question changes nothing in my game, never hides a request, and tells me nothing about a shut
     drawer's contents.
+19. What the game says about my keys and my mistakes is true.
 
 ## Other rules that a player would notice
 - A drawer holds four or five different things. They share two features, and never a third.
@@ -58,6 +59,8 @@ None.
   wrapping around. Otherwise it writes the value of the first thing in the drawer, or for a top, in the
   cabinet's topmost opened drawer. If nothing has been seen there, it writes bone, fastening, 2 in, new
   or bought, even while a customer waits.
+- While I hold the chalk and have looks left, the second line under the cabinets says how to write a
+  guess and put the chalk down.
 - The chalk stays in hand while the letter is read. c puts it down even when no customer can be called.
   Putting it down on a top selects that cabinet's drawer 1.
 - While a top is selected, the notebook turns to that cabinet's drawer 1, and points at no drawer.

@@ -57,6 +57,9 @@ fn browsing(state: App) -> [Line; 2] {
 
   advice = match state.game.looks_left {
     0 => Line { text: "Study your notebook, then press c to call the first customer.", mood: :good }
+    _ if state.is_holding_chalk => Line {
+      text: "Write a guess with m, u, l, w or s, or press k to put the chalk down.",
+    }
     game.look_count => Line { text: "Choose a drawer with the arrows, and open it with Enter." }
     else => Line { text: "Filter with m, u, l, w or s to see where else such things turn up." }
   }
