@@ -16,6 +16,24 @@ test "with the chalk in hand and looks left, the advice is about writing" {
     == "Study your notebook, then press c to call the first customer."
 }
 
+const mind_the_drawers = "You have the cabinets, I think. Now mind the drawers."
+const mind_the_cabinet = "Not bad, but be sure of the cabinet before the drawer."
+
+test "he only praises the cabinets if every wrong drawer was in the right one" {
+  (wrong, finds, words) = each(
+    ("C1 C3 D1", "E4 D5 E2 C4 E5 D4", mind_the_cabinet),
+    ("C1 E2 E3", "E4 D3 D5 C3 E5 D2", mind_the_cabinet),
+    ("E1 E2 E3", "E4 D2 D4 C2 E5 D1", mind_the_drawers),
+  )
+  var player = in_workshop_7()
+  _ = player.open_shop()
+  for name in wrong.words() { _ = player.pull_named(name) }
+  player.serve(finds)
+  lines = story_lines(player.press(""))
+  expect lines[0].starts_with("You scored 15 out of 18")
+  expect lines[1] == "He sends word: \"{words}\""
+}
+
 fn after(moment: App, keys: Str) -> Player {
   var player = resume(moment)
   _ = player.press(keys)
