@@ -6,7 +6,7 @@ import extra/tui { Frame }
 import ./filing { Drawer, all_drawers }
 import ./game
 import ./items { Feature, Item, Value }
-import ./view { down, left, read_cells, read_face, right, sit_down, up }
+import ./view { Player, down, left, read_cells, read_face, right, sit_down, up }
 
 type Phase = looking | waiting(Item) | served(Item) | closed
 
@@ -20,7 +20,8 @@ type Model {
   opened: Set<Drawer> = Set(),
   filter: Map<Feature, Value> = Map(),
   finds: Int = 0,
-  mistakes: Int = 0,
+  // Each wrong drawer, with the thing that was then asked for.
+  mistakes: List<(Drawer, Item)> = [],
   // What the game should say about the last drawer that was pulled.
   news: Text = "Nothing is labeled",
   // The drawer that the game should say stays shut, once the customers have begun to come.
@@ -205,9 +206,9 @@ fn Model.pull(edit self) {
       @phase = :served(item)
       @finds += 1
     }
-    :waiting(_) => {
+    :waiting(item) => {
       @news = "It isn't in {name}, and that costs a point."
-      @mistakes += 1
+      @mistakes.push((@cursor, item))
     }
     :looking => {
       @news = "You have no looks left, so {name} stays shut."
@@ -262,7 +263,21 @@ fn Model.matches(self, item: Item) -> Bool {
   @filter.all((feature, value) => item.value(feature) == value)
 }
 
-fn Model.score(self) -> Int { 3 * @finds - @mistakes }
+fn Model.score(self) -> Int { 3 * @finds - @mistakes.size }
+
+fn Model.verdict(self) -> Str {
+  has_cabinets = @mistakes.all(((drawer, item)) => {
+    @things_at((drawer.cabinet, -1), only_seen: false).has(item)
+  })
+
+  match @mistakes.size {
+    0 => "Forty years, and nobody else ever saw it. The shop is yours."
+    1 | 2 => "Nearly as I'd have done it. You'll make a journeyman."
+    3..=6 if has_cabinets => "You have the cabinets, I think. Now mind the drawers."
+    3..=6 => "Not bad, but be sure of the cabinet before the drawer."
+    else => "I could hear the rummaging from my garden."
+  }
+}
 
 // A row of the notebook, or the request above it, with every column in its place.
 fn table_row(place: Str, name: Str, labels: [Text]) -> Text {
@@ -341,7 +356,7 @@ fn Model.expect_story(self, event: Str, advice: Str) {
     }
     :closed => {
       shown = if @shows_marks_at_end { "Your chalk" } else { "His system" }
-      expect event.starts_with("You scored {@score()} out of 18, with {@mistakes} wrong")
+      expect event.starts_with("You scored {@score()} out of 18, with {@mistakes.size} wrong")
       expect event.ends_with(" {shown} is shown above.")
     }
   }
@@ -357,7 +372,7 @@ fn Model.expect_advice(self, advice: Str) {
     :served(_) if @finds == 6 => advice.starts_with("That was the last customer.")
     :served(_) if @opened.size == 25 => advice.starts_with("Every drawer is open")
     :served(_) => advice.starts_with("Press c to call the next customer.")
-    :closed => advice.starts_with("He sends word")
+    :closed => advice == "He sends word: \"{@verdict()}\""
   }
 }
 
@@ -520,6 +535,21 @@ fn choose_slips(edit hand: Rng) -> List<Text> {
   keys.char_list().map(key => "{key}")
 }
 
+fn model_of(player: Player) -> Model {
+  Model {
+    contents: Map.of(all_drawers, drawer => (drawer, copy game.peek(player.state.game, drawer))),
+  }
+}
+
+// Types the keys in one burst, and compares the screen with the model.
+fn press_in_both(edit player: Player, edit model: Model, keys: [Text]) {
+  screen = player.screen_after(keys.join(""))
+  request: Item? = if player.state.game.stage is :searching(item) { item } else { none }
+  for key in keys { model.press(key, request) }
+  model.expect_screen(screen)
+  expect not player.has_quit()
+}
+
 // Returns the model as it is a few keys after the end of the game. `chalking` is the share of the
 // turns that go to the chalk, `undoing` of those that go to z, and `slipping` of those that slip.
 fn expect_game_like_model(
@@ -531,10 +561,7 @@ fn expect_game_like_model(
   slipping: F64? = none,
 ) -> Model {
   var player = sit_down(seed, size: (80, rows)), hand = random.stream(seed, 1), turns_after_end = 0
-  var model = Model {
-    contents: Map.of(all_drawers, drawer => (drawer, copy game.peek(player.state.game, drawer))),
-  }
-
+  var model = model_of(player)
   while turns_after_end < if chalking is none { 5 } else { 25 } {
     keys: List<Text> = if slipping is some(share) and hand.chance(share) {
       choose_slips(edit hand)
@@ -546,11 +573,7 @@ fn expect_game_like_model(
       model.choose_keys(skill, edit hand)
     }
 
-    screen = player.screen_after(keys.join(""))
-    request: Item? = if player.state.game.stage is :searching(item) { item } else { none }
-    for key in keys { model.press(key, request) }
-    model.expect_screen(screen)
-    expect not player.has_quit()
+    press_in_both(edit player, edit model, keys)
     if model.phase is :closed { turns_after_end += 1 }
   }
 
@@ -584,4 +607,46 @@ test "the screen agrees with the model through a day of taking steps back" {
 test "the screen agrees with the model through a day of slips" {
   seed = each(0..6)
   _ = expect_game_like_model(seed, rows: 22, skill: 0.7, chalking: 0.1, undoing: 0.1, slipping: 0.4)
+}
+
+// A day in which the player opens up to this many wrong drawers, spread over the customers. One of
+// them may stray, and the rest are in the cabinet that holds the request.
+fn day_of_mistakes(seed: Int, mistakes: Int, strays: Bool) -> Model {
+  var player = sit_down(seed, size: (80, 22)), hand = random.stream(seed, 1)
+  var model = model_of(player), drawers = copy all_drawers
+  hand.shuffle(edit drawers)
+  for drawer in drawers[..10] {
+    press_in_both(edit player, edit model, keys_to_pull(model.cursor, drawer))
+  }
+
+  stray_turn = hand.below(3)
+  while model.phase is not :closed {
+    if model.phase is not :waiting(_) {
+      press_in_both(edit player, edit model, ["c"])
+      continue
+    }
+
+    home = player.right_drawer()
+    is_stray = strays and model.mistakes.size == stray_turn
+    wrong = drawers.first_where(drawer => {
+      drawer != home
+        and not model.opened.has(drawer)
+        and (drawer.cabinet != home.cabinet) == is_stray
+    })
+
+    errs = model.mistakes.size < mistakes and hand.chance(0.8)
+    drawer = if errs { wrong else home } else { home }
+    press_in_both(edit player, edit model, keys_to_pull(model.cursor, drawer))
+  }
+
+  model
+}
+
+test "his verdict agrees with the model, wherever and whenever the mistakes were made" {
+  var verdicts = Set<Text>()
+  for seed in 0..27 {
+    verdicts.add(day_of_mistakes(seed, mistakes: seed % 9, strays: seed % 2 == 0).verdict())
+  }
+
+  expect verdicts.size == 5
 }
