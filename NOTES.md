@@ -44,6 +44,9 @@ None.
   usual line back. Calling a customer, closing up or starting a new game clears it.
 - A wrong drawer shows its contents. Once every drawer is open the day ends early, and the score is
   still out of 18.
+- His verdict goes by the wrong drawers: none, one or two, three to six, or more. With three to six, he
+  says "You have the cabinets" only if each was in the cabinet that held the thing then asked for.
+  Otherwise he says to be sure of the cabinet first.
 - A customer waits until their thing is found, or z takes back their call, so the score can go below
   zero. The thing stays in its drawer and in the notebook.
 - Opening or reopening a drawer, calling a customer or taking up the chalk clears the filter.

@@ -27,6 +27,8 @@ pub type Game {
   pub readonly looks_left: Size = look_count,
   pub readonly finds: Size = 0,
   pub readonly wrong_drawers: Size = 0,
+  // This is private, since during the day it would tell which cabinet holds a request.
+  has_tried_wrong_cabinet: Bool = false,
 }
   // The system never changes, and nothing moves.
   claim every method { identical(@workshop, old @workshop) }
@@ -56,7 +58,7 @@ spec fn is_fair_request(workshop: Workshop, opened: [Drawer], wanted: Item) -> B
 
 pub fn Game.new(seed: Int) -> Game {
   claim result.stage is :browsing and result.opened.is_empty() and result.looks_left == 10
-  claim result.score() == 0
+  claim result.score() == 0 and not result.has_tried_wrong_cabinet
 
   var rng = random.new(seed)
   workshop = Workshop.new(edit rng)
@@ -90,6 +92,13 @@ pub fn Game.revealed_system(self) -> System? {
   claim result == if @stage is :over { some(@workshop.system) } else { none }
 
   if @stage is :over { @workshop.system } else { none }
+}
+
+// Each wrong drawer was in the cabinet that held the thing then asked for.
+pub fn Game.knew_cabinets(self) -> Bool {
+  proved require @stage is :over
+
+  not @has_tried_wrong_cabinet
 }
 
 // Whether pulling this drawer would open it for the first time.
@@ -131,6 +140,13 @@ pub fn Game.open(edit self, drawer: Drawer) -> Outcome {
     else => 0
   }
 
+  // A cabinet is held against the player just when a wrong drawer's doesn't have the request.
+  claim @has_tried_wrong_cabinet
+    == (old @has_tried_wrong_cabinet
+      or (result is :wrong and old @stage is :searching(wanted) and every row in 0..filing.side {
+        not @workshop.contents(Drawer { cabinet: drawer.cabinet, row }).has(wanted)
+      }))
+
   if @opened.has(drawer) { return :reopened }
   match @stage {
     :browsing if @looks_left > 0 => {
@@ -146,6 +162,10 @@ pub fn Game.open(edit self, drawer: Drawer) -> Outcome {
         :found
       } else {
         @wrong_drawers += 1
+        if @workshop.system.place(wanted).cabinet != drawer.cabinet {
+          @has_tried_wrong_cabinet = true
+        }
+
         :wrong
       }
     }
@@ -174,6 +194,7 @@ pub fn Game.has_more_customers(self) -> Bool {
 pub fn Game.move_on(edit self) {
   claim never panics
   claim @score() == old @score() and @opened == old @opened and @finds == old @finds
+  claim @has_tried_wrong_cabinet == old @has_tried_wrong_cabinet
 
   // No request changes and no look is forfeited. Six customers come, while any drawer is shut.
   claim if old @stage is :searching(_) | :over or old @looks_left > 0 {

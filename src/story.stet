@@ -105,15 +105,18 @@ fn served(state: App, item_name: Str) -> [Line; 2] {
 }
 
 fn ending(state: App) -> [Line; 2] {
+  proved require state.game.stage is :over
+
   played = state.game
   shown = if state.is_reviewing_chalk { "Your chalk" } else { "His system" }
   best = customer_count * points_per_find
   mistakes = played.wrong_drawers.with_noun("wrong drawer", "wrong drawers")
+  words = verdict(best - played.score(), played.knew_cabinets())
   [
     Line {
       text: "You scored {played.score()} out of {best}, with {mistakes}. {shown} is shown above.",
     },
-    Line { text: "He sends word: \"{verdict(best - played.score())}\"", mood: :good },
+    Line { text: "He sends word: \"{words}\"", mood: :good },
   ]
 }
 
@@ -129,11 +132,12 @@ pub fn parting_line(state: App) -> Text {
   "The day is over, so {drawer.name()} stays shut. {choices}"
 }
 
-table verdict(points_lost: Int) -> Str {
-  0     => "Forty years, and nobody else ever saw it. The shop is yours."
-  1..=2 => "Nearly as I'd have done it. You'll make a journeyman."
-  3..=6 => "You have the cabinets, I think. Now mind the drawers."
-  else  => "I could hear the rummaging from my garden."
+table verdict(points_lost: Int, knew_cabinets: Bool) -> Str {
+  0     | _     => "Forty years, and nobody else ever saw it. The shop is yours."
+  1..=2 | _     => "Nearly as I'd have done it. You'll make a journeyman."
+  3..=6 | true  => "You have the cabinets, I think. Now mind the drawers."
+  3..=6 | false => "Not bad, but be sure of the cabinet before the drawer."
+  _     | _     => "I could hear the rummaging from my garden."
 }
 
 fn reopening(drawer: Drawer) -> Text { "You look through {drawer.name()} again, which is free." }

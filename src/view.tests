@@ -493,8 +493,8 @@ test "the verdict follows the score, and fits on the screen" {
     (0, "The shop is yours"),
     (1, "journeyman"),
     (2, "journeyman"),
-    (3, "mind the drawers"),
-    (6, "mind the drawers"),
+    (3, "be sure of the cabinet"),
+    (6, "be sure of the cabinet"),
     (7, "rummaging"),
     (8, "rummaging"),
   )
