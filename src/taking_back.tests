@@ -4,7 +4,7 @@ import ./chalking {
   after_ten_looks, at_end_with_mixed_marks, flagged, front, in_workshop_7, walk_to,
 }
 import ./filing { all_drawers }
-import ./view { Player, down, read_face, right, story_lines, up }
+import ./view { Player, down, left, read_face, right, story_lines, up }
 
 const nothing = "Nothing to take back."
 
@@ -58,6 +58,25 @@ test "a filter that was cleared comes back, and is then taken back one key at a 
 
   last = player.screen_after("z")
   expect filter_of(last) == "steel any any any any" and lit(last) == ["A1", "A2", "A3", "A4", "A5"]
+}
+
+test "a filter keeps its round wherever the player moves, and z brings that back too" {
+  var player = in_workshop_7()
+  _ = player.press("\r{right}\r{left}")
+  for (keys, material) in [
+    ("m", "steel"),
+    ("{right}m", "wood"),
+    ("m", "bone"),
+    ("m", "brass"),
+    ("m", "leather"),
+    ("m", "any"),
+    ("z", "leather"),
+    ("m", "any"),
+    ("m", "wood"),
+    ("{left}M", "any"),
+  ] {
+    expect filter_of(player.screen_after("{keys}")) == "{material} any any any any"
+  }
 }
 
 test "z does nothing in the letter, and brings back the filter that the chalk cleared" {
