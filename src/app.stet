@@ -2,7 +2,7 @@
 import ./chalk { Chalk, Place, Tally }
 import ./filing { Drawer, Slot, System }
 import ./game { Game, Outcome }
-import ./items { Feature, Item }
+import ./items { Feature, Item, Value }
 import ./notebook { Filter }
 
 const top_level = -1
@@ -277,6 +277,9 @@ pub fn App.move_on(edit self) {
 pub fn App.turn_filter(edit self, feature: Feature, step: i8) {
   claim keeps_steps(self, old self)
   claim identical(self, App { ..old self, filter: @filter, earlier: @earlier })
+
+  // It's one turn of the filter, so what's proved of those holds wherever the cursor is.
+  claim any first: Value { @filter == (old @filter).turned(feature, step, first) }
 
   @earlier = Frozen.of(self)
   first = if @thing_in_hand() is some(item) { item.value(feature) } else { 0 }

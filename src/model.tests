@@ -19,6 +19,8 @@ type Model {
   cursor: Drawer = Drawer { cabinet: 0, row: 0 },
   opened: Set<Drawer> = Set(),
   filter: Map<Feature, Value> = Map(),
+  // The round that each filter was given when it last left "any".
+  rounds: Map<Feature, List<Value?>> = Map(),
   finds: Int = 0,
   // Each wrong drawer, with the thing that was then asked for.
   mistakes: List<(Drawer, Item)> = [],
@@ -249,8 +251,12 @@ fn Model.turn(edit self, feature: Feature, is_forward: Bool) {
     else => if @opened.has(@cursor) { @contents[@cursor][0].value(feature) } else { 0 }
   }
 
-  var ring: List<Value?> = [none]
-  for offset in 0..5 { ring.push((first + offset) % 5) }
+  if not @filter.has(feature) {
+    @rounds[feature] = [none]
+    for offset in 0..5 { @rounds[feature].push((first + offset) % 5) }
+  }
+
+  var ring = copy @rounds[feature]
   if not is_forward { ring.reverse() }
   position = ring.find(@filter.get(feature)) else panic("the ring has every value")
   match ring[(position + 1) % 6] {

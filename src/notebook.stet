@@ -41,6 +41,38 @@ pub fn Filter.turn(edit self, feature: Feature, step: i8, first: Value = 0) {
   @values[Int(feature)] = if next == 0 { none } else { (first + next - 1) % value_count }
 }
 
+// A claim can't call a method that edits, so claims call this.
+pub fn Filter.turned(self, feature: Feature, step: i8, first: Value) -> Filter {
+  var after = self
+  after.turn(feature, step, first)
+  after
+}
+
+// From "any", six presses of one key show each value once and then "any". Each press has its own
+// `first`, since the player may move in between.
+pub proof fn six_turns_make_a_round(start: Filter, feature: Feature, step: i8, firsts: [Value; 6]) {
+  require start.value(feature) is none and step is 1 | -1
+
+  spec one = start.turned(feature, step, firsts[0])
+  spec two = one.turned(feature, step, firsts[1])
+  spec three = two.turned(feature, step, firsts[2])
+  spec four = three.turned(feature, step, firsts[3])
+  spec five = four.turned(feature, step, firsts[4])
+  claim every value: Value {
+    any filter in [one, two, three, four, five] { filter.value(feature) == value }
+  }
+
+  claim five.turned(feature, step, firsts[5]) == start
+}
+
+// Going forward and going back follow the same round, wherever the player moves in between.
+pub proof fn turning_back_retraces(start: Filter, feature: Feature, step: i8, firsts: [Value; 2]) {
+  require step is 1 | -1
+
+  spec next = start.turned(feature, step, firsts[0])
+  claim if next.value(feature) is not none { next.turned(feature, -step, firsts[1]) == start }
+}
+
 spec fn belongs(entry: Entry, game: Game, filter: Filter) -> Bool {
   game.has_seen(entry.item, entry.drawer) and filter.is_met_by(entry.item)
 }
