@@ -25,12 +25,14 @@ None.
     drawers.
 13. Chalk never changes my looks, my score or what customers ask for, and only I change a mark.
 14. Both counts of my chalk at the end are true.
-15. A mark or a filter that z brings back is exactly the one that I had.
+15. A mark or a filter that z brings back is exactly the one that I had, and a filter keeps its round.
 16. If I never press z, the game plays as it would without that key.
 17. At the cabinets, no single key but Ctrl-C throws my game away.
 18. A question changes nothing in my game, never hides a request, and tells me nothing about a shut
     drawer's contents.
 19. What the game says about my keys and my mistakes is true.
+20. From "any", six presses of one filter key show each value once and then "any", wherever I move in
+    between.
 
 ## Other rules that a player would notice
 - A drawer holds four or five different things. They share two features, and never a third.
@@ -52,7 +54,8 @@ None.
 - Opening or reopening a drawer, calling a customer or taking up the chalk clears the filter.
 - A drawer turns green when all its things pass the filter, and its dots turn yellow when only some do.
 - A filter's first value is that of the customer's request, or else of the first thing in the
-  selected drawer, if that has been opened.
+  selected drawer, if that has been opened. Its round is fixed when it leaves "any", forward or with
+  Shift, and stays the same until it's back at "any".
 - The notebook has no keys for scrolling: it follows the selected drawer. Where the page cuts another
   drawer short, an arrow points to the rest of it.
 - When the day is over, the cabinets and drawers are labeled with the system. A cabinet's top has its

@@ -5,21 +5,24 @@ import ./items { Feature, Item, Value, feature_count, value_count }
 
 pub data Entry { drawer: Drawer, item: Item }
 
-// For each feature, the value that a thing must have, or none if any will do.
-pub data Filter { values: [Value?; feature_count] = [none; feature_count] }
+// The value that a thing must have, and the one that this round of values began with.
+pub data Choice { value: Value, first: Value }
 
-pub fn Filter.value(self, feature: Feature) -> Value? { @values[Int(feature)] }
+// A choice for each feature, or none if any value will do.
+pub data Filter { choices: [Choice?; feature_count] = [none; feature_count] }
+
+pub fn Filter.value(self, feature: Feature) -> Value? { @choices[Int(feature)]?.value }
 
 pub fn Filter.is_set(self) -> Bool {
-  claim result == any index in 0..feature_count { @values[index] is not none }
+  claim result == any index in 0..feature_count { @choices[index] is not none }
 
-  @values.any(value => value is not none)
+  @choices.any(choice => choice is not none)
 }
 
 // The item has every value that's been chosen.
 pub spec fn Filter.is_met_by(self, item: Item) -> Bool {
   every index in 0..feature_count {
-    if @values[index] is some(value) { item.values[index] == value }
+    if @choices[index] is some(choice) { item.values[index] == choice.value }
   }
 }
 
@@ -29,16 +32,23 @@ pub fn Filter.accepts(self, item: Item) -> Bool {
   Feature.all.all(feature => @value(feature) is none or @value(feature) == item.value(feature))
 }
 
-// Steps around a ring of "any" and then each value, beginning with `first`.
+// Steps around a round of "any" and then each value. A round that leaves "any" now begins with
+// `first`, and keeps that order until it's back at "any".
 pub fn Filter.turn(edit self, feature: Feature, step: i8, first: Value = 0) {
-  position = if @value(feature) is some(value) {
-    (value - first).floor_mod(value_count) + 1
+  edit choice = @choices[Int(feature)]
+  start = choice?.first else first
+  position = if choice is some(chosen) {
+    (chosen.value - start).floor_mod(value_count) + 1
   } else {
     0
   }
 
   next = (position + step).floor_mod(value_count + 1)
-  @values[Int(feature)] = if next == 0 { none } else { (first + next - 1) % value_count }
+  choice = if next == 0 {
+    none
+  } else {
+    Choice { value: (start + next - 1) % value_count, first: start }
+  }
 }
 
 // A claim can't call a method that edits, so claims call this.

@@ -15,7 +15,7 @@ test "a filter goes through every value and back to any, in either direction" {
 
   expect visited == [3, 4, 0, 1, 2, none] and not filter.is_set()
   filter.turn(:wear, -1)
-  expect filter == Filter { values: [none, none, none, 4, none] }
+  expect filter == Filter { choices: [none, none, none, Choice { value: 4, first: 0 }, none] }
 }
 
 test "the notebook lists just the seen things that have every chosen value" (
@@ -31,7 +31,10 @@ test "the notebook lists just the seen things that have every chosen value" (
 
   var expected = seen.filter(entry => entry.item.values[0] == material)
   if wear is some(value) { expected.retain(entry => entry.item.values[3] == value) }
-  expect entries(played, Filter { values: [material, none, none, wear, none] }) == expected
+  var filter = Filter {}
+  filter.turn(:material, 1, first: material)
+  if wear is some(value) { filter.turn(:wear, 1, first: value) }
+  expect entries(played, filter) == expected
 }
 
 test "the page holds all of the cursor's drawer, and is as full as it can be" {
