@@ -4,7 +4,7 @@ import random { Rng }
 import extra/tui { Frame, Run }
 import ./app
 import ./filing { all_drawers }
-import ./view { Player, down, left, right, sit_down, up }
+import ./view { Player, down, left, moments_of_day, resume, right, sit_down, up }
 
 // The number also picks the first of the 11 customers, so a twin's differs by a multiple of 11.
 const number_gap = 1100
@@ -134,4 +134,33 @@ test "what z shows depends only on what the player has seen" {
     expect_same_taking_back(edit player, edit rng)
     if player.state.game.stage is :searching(_) { _ = player.pull(player.right_drawer()) }
   }
+}
+
+test "a question depends only on what the player has seen" {
+  var rng = random.new(1), moved_requests = 0
+  moments = moments_of_day(1006) + moments_of_day(1007)
+  for moment in moments.filter(each => not each.is_reading_letter) {
+    number = moment.workshop_number
+    var player = resume(moment)
+    if moment.is_holding_chalk { _ = player.press("k") }
+
+    // The drawer that holds the request is asked about like any other.
+    if moment.game.stage is :searching(_) {
+      home = player.right_drawer()
+      _ = player.press(player.way_to(home.cabinet, home.row))
+    }
+
+    var twin = resume(app.twin_of(player.state, number + number_gap, edit rng))
+    for keys in ["q", "n", "?\r\r"] {
+      expect without_number(player.screen_after(keys), number)
+        == without_number(twin.screen_after(keys), number + number_gap)
+    }
+
+    if moment.game.stage is :searching(_) and player.right_drawer() != twin.right_drawer() {
+      moved_requests += 1
+    }
+  }
+
+  // Otherwise a question that gave the right drawer away would look the same in both.
+  expect moved_requests > 0
 }
