@@ -13,7 +13,7 @@ It needs a terminal of at least 80 columns and 22 rows.
 | Key | What it does |
 |-|-|
 | Arrows, Enter or Space | Choose a drawer, and open it |
-| `m` `u` `l` `w` `s` | Filter what you've seen by material, use, length, wear or source. Press again for the next value, or with Shift for the one before. Drawers light up where things match |
+| `m` `u` `l` `w` `s` | Filter what you've seen by material, use, length, wear or source. Press again for the next value, or with Shift for the one before, in the same round wherever you move. Drawers light up where things match |
 | `x` | Clear the filter |
 | `k` | Take up the chalk. At the end, swap between his labels and your marks, if you wrote any |
 | `c` | Call a customer, once your looks are used |
@@ -88,6 +88,10 @@ These hold in every workshop, whatever the player does.
 - Pulling a drawer that stays shut costs nothing and leaves your filter alone. The game remembers that
   drawer for its "stays shut" message, whatever is inside. Moving and filtering keep the message. Opening
   or reopening a drawer, calling a customer, closing up or starting again clears it.
+- From "any", six turns of one filter, all forward or all backward, show each value once and then "any",
+  wherever you move in between. Unless a turn comes to "any", one the other way undoes it.
+- The game notes a wrong cabinet just when a wrong drawer's cabinet doesn't hold the request. The screen
+  can only ask about that once the day is over. What he then says is only tested.
 
 **The chalk**
 - Nothing that you do with the chalk changes your looks, your score or what customers will ask for.
@@ -106,6 +110,13 @@ These hold in every workshop, whatever the player does.
 - It never shuts a drawer, changes your looks or your score, or returns to before the first customer or
   the end. A customer whose call is taken back wants the same thing when called again.
 
+**Asking first**
+- Asking or withdrawing a question changes nothing else, and isn't a step.
+- A request to quit, or to start again once the day is over, is held back just when that same question
+  isn't already showing.
+- A pull is held back just when it follows a key that's marked as coming back from the letter or the
+  chalk, the chalk is down, and it would open a shut drawer. Which keys are so marked is only tested.
+
 **What's chosen for the screen**
 - The notebook has just the things that you've seen and that pass the filter.
 - Until his labels show, all shut drawers look alike but for your own marks, and a top has just its letter
@@ -123,6 +134,7 @@ No index, sum or range check in the program's own code can fail.
 
 ## Where the proofs stop
 - The keys are only tested: which does what, where the arrows go, and that one key is never two steps.
+  So is that each key goes past the questions first, and does nothing more if it asks one.
 - So is drawing the screen. That includes spelling out your mark on a drawer, the filter's dots, the
   notebook's pages, the messages, and showing the true request, looks and score. The terminal libraries
   are taken on trust.
@@ -137,7 +149,11 @@ No index, sum or range check in the program's own code can fail.
 - The screen, with its colors, depends only on what you've seen. At each step of 15 games it's compared
   with a twin's, whose number, system and unopened drawers are made anew. That includes pulling a
   drawer that stays shut, in both. In four more games, both write marks all day, and in two they take
-  steps back.
+  steps back. In two others, both are asked each question.
+- No single key at the cabinets ends the game, out of all the printable ones and eight more. Any other key
+  withdraws a question and does its own job, and `z` doesn't bring it back. No question hides a request.
+- Each sentence under the cabinets that names a key is followed, and the key does what it says.
+- Which value a filter's round begins with.
 - Which value a key writes, how a mark is set on a drawer's face, and that all 25 fit whole on a drawer
   and on a top.
 - The chalk is judged just when you wrote a mark and didn't take it back, even one since rubbed out.
@@ -146,8 +162,8 @@ No index, sum or range check in the program's own code can fail.
 - The words that say why a drawer stays shut, where they appear, and that they outlast the letter.
 - Each cabinet's letter and label fit whole on its top, for all 25 labels and at four window sizes.
 - The keys, the cursor, the filter, the score, the marks with their flags and counts, taking steps back,
-  the notebook's order and paging, and what the game says agree with a plain model through whole games,
-  at several window heights. Nothing in them is cut off.
+  the questions, his verdict, the notebook's order and paging, and what the game says agree with a plain
+  model through whole games, at several window heights. Nothing in them is cut off.
 - The letter has just the sentences in a list, where each is matched by hand with a claim or a test.
 - The labels at the end, as read off the screen, lead to everything in all 25 drawers.
 - Requests can't be foretold: over thousands of games, each shut drawer is asked for about equally

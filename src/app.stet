@@ -131,7 +131,7 @@ pub fn App.begin_key(edit self, question: Question?) -> Bool {
     @last_key is :ordinary
   }
 
-  // A game can only be thrown away straight after that very question, and then always can be.
+  // Quitting or starting again is held back just when that very question isn't showing.
   claim if question == :quit { result == (old @last_key != :asked(:quit)) }
   claim if question == :start_again {
     result == (@game.stage is :over and old @last_key != :asked(:start_again))
