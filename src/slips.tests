@@ -85,6 +85,31 @@ test "a second Enter on the opening letter asks before it spends a look" {
   expect story_lines(mover.press("\r{right}\r"))[0].starts_with("You open B1.")
 }
 
+test "an Enter after the letter still asks after resizing, but not after a key in between" {
+  (key, words, looks) = each(("", "Press Enter again to open A1.", 10), ("x", "You open A1.", 9))
+  var player = on_opening_letter()
+  _ = player.press("\r")
+  player.resize((60, 20))
+  _ = player.press(key)
+  player.resize((80, 22))
+  screen = player.press("\r")
+  expect screen.contains(words) and screen.contains("{looks} looks left")
+}
+
+test "questions leave the chalk, its mark and its steps alone" {
+  var player = in_workshop_7()
+  expect player.press("k{right}{right}{up}m").contains("▶━ C bone ━━◀")
+  expect second_line(edit player, "q") == quit_question
+  expect player.press("").contains("Chalk in hand")
+
+  marked = player.press("m")
+  expect marked.contains("▶━ C brass ━◀") and marked.contains("Chalk in hand")
+  expect not marked.contains("again")
+  expect second_line(edit player, "\r\r") == "Press Enter again to open C1."
+  expect player.press("").contains("10 looks left")
+  expect player.press("z") == marked
+}
+
 test "one Enter too many after the chalk or the letter asks before it costs a point" {
   var player = after_ten_looks()
   before = story_lines(player.press("c"))

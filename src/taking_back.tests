@@ -79,6 +79,29 @@ test "a filter keeps its round wherever the player moves, and z brings that back
   }
 }
 
+test "a round that begins with Shift goes backward, wherever the player moves" {
+  var player = in_workshop_7()
+  expect filter_of(player.screen_after("\r{right}\r{left}M")) == "leather any any any any"
+  _ = player.press(right)
+  for material in ["brass", "bone", "wood", "steel", "any"] {
+    expect filter_of(player.screen_after("M")) == "{material} any any any any"
+  }
+}
+
+test "each filter has a round of its own, which x ends" {
+  var player = in_workshop_7()
+  _ = player.press("\r{right}\r")
+  for (keys, filter) in [
+    ("{left}m", "steel any any any any"),
+    ("{right}l", "steel any 12 in any any"),
+    ("{left}l", "steel any 2 in any any"),
+    ("{right}m", "wood any 2 in any any"),
+    ("xm", "wood any any any any"),
+  ] {
+    expect filter_of(player.screen_after(keys)) == filter
+  }
+}
+
 test "z does nothing in the letter, and brings back the filter that the chalk cleared" {
   var player = in_workshop_7()
   marked = player.screen_after("\rmkm")
@@ -179,6 +202,17 @@ test "the words stay until the next key, whatever that does, and z doesn't bring
   var player = in_workshop_7(), untouched = in_workshop_7()
   expect player.press("z").contains(nothing) and player.press("").contains(nothing)
   expect player.screen_after(keys).runs() == untouched.screen_after("").runs()
+}
+
+test "the words outlast resizing, but not a key in too small a window" {
+  (key, line) =
+    each(("", nothing), ("x", "Choose a drawer with the arrows, and open it with Enter."))
+  var player = in_workshop_7()
+  expect story_lines(player.press("z"))[1] == nothing
+  player.resize((60, 20))
+  _ = player.press(key)
+  player.resize((80, 22))
+  expect story_lines(player.press(""))[1] == line
 }
 
 test "the words never hide a customer's request" {
