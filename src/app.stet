@@ -1,11 +1,16 @@
 // A game, and where the player is in it. This module knows nothing about the screen.
-import ./chalk { Chalk, Place, Tally }
-import ./filing { Drawer, Slot, System }
+import ./chalk { Chalk, Tally }
+import ./filing { Drawer, System }
 import ./game { Game, Outcome }
 import ./items { Feature, Item, Value }
 import ./notebook { Filter }
+import ./places { Direction, Place }
 
-const top_level = -1
+// What the player is doing, and what's selected. A top can only be selected with the chalk.
+pub type Mode =
+  | usual(Drawer)
+  | chalking(Place)
+  | reviewing(Drawer)  // At the end, the player's marks show in place of his labels.
 
 // Something that can't be taken back, and so may be asked about first.
 pub type Question = quit | start_again | open
@@ -24,16 +29,11 @@ pub type App {
   pub is_reading_letter: Bool = false,
   // Each key clears this before it does its job, so no step keeps it.
   pub last_key: LastKey = :ordinary,
-  pub readonly cursor: Drawer = Drawer { cabinet: 0, row: 0 },
+  pub readonly mode: Mode = :usual(Drawer { cabinet: 0, row: 0 }),
   pub readonly filter: Filter = Filter {},
   // The drawer that was last pulled, and what came of it.
   pub readonly last_pull: (Drawer, Outcome)? = none,
   pub readonly chalk: Chalk = Chalk.new(),
-  pub readonly is_holding_chalk: Bool = false,
-  // The top of the cursor's cabinet is selected, and the cursor waits on the drawer below it.
-  pub readonly is_on_top: Bool = false,
-  // At the end, the player's marks show in place of his labels.
-  pub readonly is_reviewing_chalk: Bool = false,
   // Everything as it was just before the last step, which in turn has the step before that. It's
   // none if there's nothing to take back.
   earlier: Frozen<App>? = none,
@@ -45,14 +45,13 @@ pub type App {
     }
   }
   // The chalk is only held during the day, and only reviewed after it, if it was used.
-  claim if @is_holding_chalk { @game.stage is not :over }
-  claim if @is_on_top { @is_holding_chalk and @cursor.row == 0 }
-  claim if @is_reviewing_chalk { @game.stage is :over and @chalk.is_used }
+  claim if @mode is :chalking(_) { @game.stage is not :over }
+  claim if @mode is :reviewing(_) { @game.stage is :over and @chalk.is_used }
   // Within a game, marks only change while the chalk is in hand, and the game stands still for
   // that.
   claim every method {
     if not identical(@chalk.marks, old @chalk.marks) {
-      (old @is_holding_chalk and identical(@game, old @game))
+      (old @mode is :chalking(_) and identical(@game, old @game))
         or (old @game.stage is :over and @game.stage is :browsing)
     }
   }
@@ -78,7 +77,7 @@ pub type App {
   // mark.
   claim if @earlier is some(earlier) {
     if identical(@game, earlier.game) {
-      identical(@chalk.marks, earlier.chalk.marks) or @is_holding_chalk
+      identical(@chalk.marks, earlier.chalk.marks) or @mode is :chalking(_)
     } else {
       identical(@game, after_moving_on(earlier.game))
         and identical(@chalk.marks, earlier.chalk.marks)
@@ -109,8 +108,8 @@ spec fn differs_beyond_selection(state: App, before: App) -> Bool {
   not identical(state.game, before.game)
     or not identical(state.chalk, before.chalk)
     or state.filter != before.filter
-    or state.is_holding_chalk != before.is_holding_chalk
-    or state.is_reviewing_chalk != before.is_reviewing_chalk
+    or state.is_holding_chalk() != before.is_holding_chalk()
+    or state.is_reviewing_chalk() != before.is_reviewing_chalk()
 }
 
 // A number that's short enough to pass to a friend.
@@ -141,8 +140,8 @@ pub fn App.begin_key(edit self, question: Question?) -> Bool {
   claim if question == :open {
     result
       == (old @last_key is :came_back
-        and not @is_holding_chalk
-        and after_opening(@game, @cursor).opened != @game.opened)
+        and not @is_holding_chalk()
+        and after_opening(@game, @selected_drawer()).opened != @game.opened)
   }
 
   @last_key = if question is some(raised) and @should_ask(raised) {
@@ -158,7 +157,8 @@ fn App.should_ask(self, question: Question) -> Bool {
   @last_key != :asked(question) and match question {
     :quit => true
     :start_again => @game.stage is :over
-    :open => @last_key is :came_back and not @is_holding_chalk and @game.would_open(@cursor)
+    :open =>
+      @last_key is :came_back and not @is_holding_chalk() and @game.would_open(@selected_drawer())
   }
 }
 
@@ -179,43 +179,57 @@ pub fn App.start_again(edit self, workshop_number: Int) {
   if @game.stage is :over { self = App.new(workshop_number) }
 }
 
+pub fn App.is_holding_chalk(self) -> Bool { @mode is :chalking(_) }
+
+pub fn App.is_reviewing_chalk(self) -> Bool { @mode is :reviewing(_) }
+
 pub fn App.selected(self) -> Place {
-  if @is_on_top { :top(@cursor.cabinet) } else { :drawer(@cursor) }
+  match @mode {
+    :usual(drawer) | :reviewing(drawer) => :drawer(drawer)
+    :chalking(place) => place
+  }
 }
 
-// The cursor stops at the edges. With the chalk in hand, the tops are a row above the drawers.
-pub fn App.move(edit self, right: i8, down: i8) {
-  claim identical(self, App { ..old self, cursor: @cursor, is_on_top: @is_on_top })
+pub fn App.selected_drawer(self) -> Drawer { @selected().nearest_drawer() }
 
-  cabinet = Slot.of(@cursor.cabinet + right) else return
-  level = down + if @is_on_top { top_level } else { @cursor.row }
-  is_on_top = level == top_level and @is_holding_chalk
-  row = Slot.of(if is_on_top { 0 } else { level }) else return
-  @cursor = Drawer { cabinet, row }
-  @is_on_top = is_on_top
+// The selection stops at the edges, and below the tops unless the chalk is in hand.
+pub fn App.move(edit self, direction: Direction) {
+  claim identical(self, App { ..old self, mode: @mode })
+  claim @is_holding_chalk() == old @is_holding_chalk()
+  claim @is_reviewing_chalk() == old @is_reviewing_chalk()
+
+  next = @selected().neighbor(direction) else return
+  @mode = match @mode {
+    :usual(_) => :usual(next.nearest_drawer())
+    :chalking(_) => :chalking(next)
+    :reviewing(_) => :reviewing(next.nearest_drawer())
+  }
 }
 
 pub fn App.pull(edit self) {
   claim keeps_steps(self, old self)
 
+  spec drawer = old @selected_drawer()
+
   // It pulls the selected drawer, once, and does nothing else to the game.
-  claim identical(@game, after_opening(old @game, old @cursor)) and @cursor == old @cursor
+  claim identical(@game, after_opening(old @game, drawer)) and @mode == old @mode
 
   // A drawer that stays shut costs nothing and leaves the filter alone. Only the news changes, and
   // that's the same whatever is inside.
-  claim if not @game.opened.has(@cursor) {
-    identical(self, App { ..old self, last_pull: (@cursor, :refused), earlier: @earlier })
+  claim if not @game.opened.has(drawer) {
+    identical(self, App { ..old self, last_pull: (drawer, :refused), earlier: @earlier })
   }
 
   // Opening a drawer never changes a mark.
   claim identical(@chalk, old @chalk)
 
   // The player is told that a drawer stays shut just when the one that they pulled does.
-  claim @refused_drawer() == if @game.opened.has(@cursor) { none } else { some(@cursor) }
+  claim @refused_drawer() == if @game.opened.has(drawer) { none } else { some(drawer) }
 
   before = Frozen.of(self)
-  outcome = @game.open(@cursor)
-  @last_pull = (@cursor, outcome)
+  pulled = @selected_drawer()
+  outcome = @game.open(pulled)
+  @last_pull = (pulled, outcome)
 
   // A filter would hide some of what's in the drawer.
   if outcome is not :refused { @filter = Filter {} }
@@ -242,23 +256,19 @@ pub fn App.refused_drawer(self) -> Drawer? {
 pub fn App.move_on(edit self) {
   claim keeps_steps(self, old self)
 
-  // The cursor stays put, so it's no hint of where the request is.
-  claim identical(@game, after_moving_on(old @game)) and @cursor == old @cursor
+  // The selection stays put, so it's no hint of where the request is.
+  claim identical(@game, after_moving_on(old @game))
+    and @selected_drawer() == old @selected_drawer()
 
   // Calling a customer or closing up clears the news, and a call that does nothing leaves it.
   // Either way, the chalk is put down.
   claim if @game.stage == old @game.stage {
-    identical(self, App {
-      ..old self,
-      is_holding_chalk: false,
-      is_on_top: false,
-      earlier: @earlier,
-    })
+    identical(self, App { ..old self, mode: @mode, earlier: @earlier })
   } else {
     @last_pull is none
   }
 
-  claim not @is_holding_chalk
+  claim not @is_holding_chalk() and @is_reviewing_chalk() == old @is_reviewing_chalk()
   claim identical(@chalk.marks, old @chalk.marks) and @chalk.is_used == old @chalk.is_used
 
   before = Frozen.of(self)
@@ -278,7 +288,7 @@ pub fn App.turn_filter(edit self, feature: Feature, step: i8) {
   claim keeps_steps(self, old self)
   claim identical(self, App { ..old self, filter: @filter, earlier: @earlier })
 
-  // It's one turn of the filter, so what's proved of those holds wherever the cursor is.
+  // It's one turn of the filter, so what's proved of those holds whatever is selected.
   claim any first: Value { @filter == (old @filter).turned(feature, step, first) }
 
   @earlier = Frozen.of(self)
@@ -290,7 +300,7 @@ pub fn App.turn_filter(edit self, feature: Feature, step: i8) {
 // in the selected drawer.
 fn App.thing_in_hand(self) -> Item? {
   if @game.stage is :searching(wanted) { return wanted }
-  contents = try @game.seen_in(@cursor)
+  contents = try @game.seen_in(@selected_drawer())
   contents[0]
 }
 
@@ -310,7 +320,7 @@ pub fn App.take_up_chalk(edit self) {
   } else {
     identical(self, App {
       ..old self,
-      is_holding_chalk: true,
+      mode: :chalking(old @selected()),
       filter: Filter {},
       earlier: @earlier,
     })
@@ -318,7 +328,7 @@ pub fn App.take_up_chalk(edit self) {
 
   if @game.stage is :over { return }
   @earlier = Frozen.of(self)
-  @is_holding_chalk = true
+  @mode = :chalking(@selected())
 
   // A filter would hide the marks on the opened drawers.
   @filter = Filter {}
@@ -326,17 +336,15 @@ pub fn App.take_up_chalk(edit self) {
 
 pub fn App.put_down_chalk(edit self) {
   claim keeps_steps(self, old self)
-  claim identical(self, App {
-    ..old self,
-    is_holding_chalk: false,
-    is_on_top: false,
-    earlier: @earlier,
-  })
+  claim if old @mode is :chalking(place) {
+    identical(self, App { ..old self, mode: :usual(place.nearest_drawer()), earlier: @earlier })
+  } else {
+    identical(self, old self)
+  }
 
-  if not @is_holding_chalk { return }
+  :chalking(place) = @mode else return
   @earlier = Frozen.of(self)
-  @is_on_top = false
-  @is_holding_chalk = false
+  @mode = :usual(place.nearest_drawer())
 }
 
 pub fn App.write_mark(edit self, feature: Feature, step: i8) {
@@ -344,7 +352,7 @@ pub fn App.write_mark(edit self, feature: Feature, step: i8) {
   claim identical(self, App { ..old self, chalk: @chalk, earlier: @earlier })
   claim @chalk.differs_only_at(old @chalk, @selected())
 
-  if not @is_holding_chalk { return }
+  if not @is_holding_chalk() { return }
   @earlier = Frozen.of(self)
   @chalk.write(@game, @selected(), feature, step)
 }
@@ -354,7 +362,7 @@ pub fn App.rub_out_mark(edit self) {
   claim identical(self, App { ..old self, chalk: @chalk, earlier: @earlier })
   claim @chalk.differs_only_at(old @chalk, @selected())
 
-  if not @is_holding_chalk or @chalk.mark(@selected()) is none { return }
+  if not @is_holding_chalk() or @chalk.mark(@selected()) is none { return }
   @earlier = Frozen.of(self)
   @chalk.rub_out(@selected())
 }
@@ -397,20 +405,18 @@ pub fn App.chalk_tally(self) -> Tally? {
 // Swaps between his labels and the player's marks, once those have been judged.
 pub fn App.swap_labels(edit self) {
   claim keeps_steps(self, old self)
-  claim identical(self, App {
-    ..old self,
-    is_reviewing_chalk: @is_reviewing_chalk,
-    earlier: @earlier,
-  })
+  claim identical(self, App { ..old self, mode: @mode, earlier: @earlier })
+  claim @selected() == old @selected() and @is_holding_chalk() == old @is_holding_chalk()
 
   if @chalk_tally() is none { return }
   @earlier = Frozen.of(self)
-  @is_reviewing_chalk = not @is_reviewing_chalk
+  drawer = @selected_drawer()
+  @mode = if @is_reviewing_chalk() { :usual(drawer) } else { :reviewing(drawer) }
 }
 
 // His system, while its labels are on the cabinets.
 pub fn App.shown_system(self) -> System? {
-  if @is_reviewing_chalk { none } else { @game.revealed_system() }
+  if @is_reviewing_chalk() { none } else { @game.revealed_system() }
 }
 
 // A claim can't call a method that edits, so the claims above call these.

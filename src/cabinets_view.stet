@@ -2,9 +2,10 @@
 import extra/term_ui as ui
 import extra/tui { Color, Frame, Style }
 import ./app { App }
-import ./chalk { Mark, Place }
+import ./chalk { Mark }
 import ./filing { Drawer, Slot, side }
 import ./items { Item }
+import ./places { Place }
 
 const face_width = 11
 const mark_width = face_width - 2
@@ -68,7 +69,7 @@ fn is_flagged(state: App, place: Place) -> Bool {
 // What's written on a cabinet's top and base. The labels only go on when the game is over.
 fn plates(state: App, cabinet: Slot) -> (Text, Text) {
   // At the end, a top has the letter under which the notebook lists its things, and their label.
-  claim if state.game.revealed_system() is some(system) and not state.is_reviewing_chalk {
+  claim if state.game.revealed_system() is some(system) and not state.is_reviewing_chalk() {
     result.1 == "by {system.drawers_by[cabinet].title.lower_ascii()}" and every item: Item {
       if system.place(item).cabinet == cabinet {
         result.0 == "{system.place(item).name()[..1]} {item.label(system.cabinets_by)}"
@@ -138,7 +139,7 @@ fn draw_front(
 // mark. A drawer lights up when everything in it passes the filter.
 fn face(state: App, drawer: Drawer) -> (Text, Style) {
   // Unless his labels show, every shut drawer looks the same, but for the player's own mark.
-  spec shows_marks = state.game.stage is not :over or state.is_reviewing_chalk
+  spec shows_marks = state.game.stage is not :over or state.is_reviewing_chalk()
   claim if shows_marks and not state.game.opened.has(drawer) {
     result.1 == shut_face and match state.chalk.mark(:drawer(drawer)) {
       some(mark) => result.0 == marked_face(mark, is_opened: false)
@@ -154,7 +155,7 @@ fn face(state: App, drawer: Drawer) -> (Text, Style) {
   }
 
   // His label is true of anything that belongs in the drawer.
-  claim if state.game.revealed_system() is some(system) and not state.is_reviewing_chalk {
+  claim if state.game.revealed_system() is some(system) and not state.is_reviewing_chalk() {
     every item: Item {
       if system.puts(item, drawer) { result.0 == item.label(system.drawers_by[drawer.cabinet]) }
     }

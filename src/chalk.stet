@@ -1,7 +1,8 @@
 // The player's guesses, chalked on the drawers and on the cabinets' tops.
-import ./filing { Drawer, Slot, System, side }
+import ./filing { Drawer, System, side }
 import ./game { Game }
 import ./items { Feature, Item, Value, value_count }
+import ./places { Place, all_places }
 
 // One value of one feature, such as "gift" or "9 in".
 pub data Mark { feature: Feature, value: Value }
@@ -9,26 +10,6 @@ pub data Mark { feature: Feature, value: Value }
 pub fn Mark.label(self) -> Str { @feature.label(@value) }
 
 fn Mark.fits(self, item: Item) -> Bool { item.value(@feature) == @value }
-
-// Somewhere that can bear a mark.
-pub type Place = top(Slot) | drawer(Drawer)
-
-pub const all_places: List<Place> = List.filled_by(side, cabinet => Place.top(cabinet))
-  + filing.all_drawers.map(drawer => Place.drawer(drawer))
-
-// The count at the end is out of 30, and has each place once.
-pub proof fn every_place_is_listed_once() {
-  claim all_places.size == 30
-    and every place: Place { all_places.count(each => each == place) == 1 }
-}
-
-// A mark on a top speaks for all of its cabinet's drawers.
-fn Place.covers(self, drawer: Drawer) -> Bool {
-  match self {
-    :top(cabinet) => drawer.cabinet == cabinet
-    :drawer(own) => drawer == own
-  }
-}
 
 pub type Chalk {
   pub readonly marks: Map<Place, Mark> = Map(),

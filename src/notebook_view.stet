@@ -2,9 +2,9 @@
 import extra/term_ui as ui
 import extra/tui { Color, Run, Style }
 import ./app { App }
-import ./chalk { Place }
 import ./items { Feature, Item, value_count }
 import ./notebook { Entry }
+import ./places { Place }
 
 const place_width = 6
 const name_width = 15
@@ -21,7 +21,7 @@ pub fn show(state: App) {
   ui.with_size((columns, rows) => {
     height = max(rows - rows_above_entries, 0)
     listed = notebook.entries(state.game, state.filter)
-    start = notebook.page_start(listed, state.cursor, height)
+    start = notebook.page_start(listed, state.selected_drawer(), height)
     page = listed[start..].first_items(height)
     heading(state, listed.size, above: start, below: listed.size - start - page.size, columns)
     titles()

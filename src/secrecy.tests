@@ -142,7 +142,7 @@ test "a question depends only on what the player has seen" {
   for moment in moments.filter(each => not each.is_reading_letter) {
     number = moment.workshop_number
     var player = resume(moment)
-    if moment.is_holding_chalk { _ = player.press("k") }
+    if moment.is_holding_chalk() { _ = player.press("k") }
 
     // The drawer that holds the request is asked about like any other.
     if moment.game.stage is :searching(_) {

@@ -207,7 +207,9 @@ test "Enter or Space asks just when it could be one too many, and would open a d
     ("?\rp", false),
   )
   moments = moments_of_day(4).filter(moment => {
-    not moment.is_reading_letter and not moment.is_holding_chalk and moment.game.stage is not :over
+    not moment.is_reading_letter
+      and not moment.is_holding_chalk()
+      and moment.game.stage is not :over
   })
 
   var questions = 0
@@ -222,7 +224,7 @@ test "Enter or Space asks just when it could be one too many, and would open a d
     pulled = sure.screen_after("p{pull}")
     if should_ask and standing(sure) != before {
       expect second_line(edit player, pull)
-        == "Press Enter again to open {player.state.cursor.name()}."
+        == "Press Enter again to open {player.state.selected_drawer().name()}."
       expect standing(player) == before
       expect player.screen_after(answer).runs() == pulled.runs()
       questions += 1

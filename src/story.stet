@@ -3,6 +3,7 @@ import ./app { App }
 import ./chalk { Tally }
 import ./filing { Drawer }
 import ./game { customer_count, points_per_find }
+import ./places { all_places }
 
 pub type Mood = plain | good | bad
 
@@ -43,7 +44,7 @@ fn reply(state: App) -> Text? {
     :nothing_to_take_back => "Nothing to take back."
     :asked(:quit) => "Press q again to quit."
     :asked(:start_again) => "Press n again for a new workshop."
-    :asked(:open) => "Press Enter again to open {state.cursor.name()}."
+    :asked(:open) => "Press Enter again to open {state.selected_drawer().name()}."
   }
 }
 
@@ -57,7 +58,7 @@ fn browsing(state: App) -> [Line; 2] {
 
   advice = match state.game.looks_left {
     0 => Line { text: "Study your notebook, then press c to call the first customer.", mood: :good }
-    _ if state.is_holding_chalk => Line {
+    _ if state.is_holding_chalk() => Line {
       text: "Write a guess with m, u, l, w or s, or press k to put the chalk down.",
     }
     game.look_count => Line { text: "Choose a drawer with the arrows, and open it with Enter." }
@@ -108,7 +109,7 @@ fn ending(state: App) -> [Line; 2] {
   proved require state.game.stage is :over
 
   played = state.game
-  shown = if state.is_reviewing_chalk { "Your chalk" } else { "His system" }
+  shown = if state.is_reviewing_chalk() { "Your chalk" } else { "His system" }
   best = customer_count * points_per_find
   mistakes = played.wrong_drawers.with_noun("wrong drawer", "wrong drawers")
   words = verdict(best - played.score(), played.knew_cabinets())
@@ -121,7 +122,7 @@ fn ending(state: App) -> [Line; 2] {
 }
 
 pub fn chalk_line(tally: Tally) -> Text {
-  places = chalk.all_places.size
+  places = all_places.size
   "Your chalk: {tally.right} of {places} right, and {tally.right_early} before the first customer."
 }
 

@@ -84,7 +84,7 @@ fn is_good_advice(sentence: Str, moment: App) -> Bool? {
     })
     "Write a guess with m, u, l, w or s, or press k to put the chalk down" => feature_keys.all(
       key => after(moment, key).state.chalk.marks != moment.chalk.marks
-    ) and not after(moment, "k").state.is_holding_chalk
+    ) and not after(moment, "k").state.is_holding_chalk()
     "Study your notebook, then press c to call the first customer"
       | "Press c to call the next customer" => after(moment, "c").state.game.stage is :searching(_)
     "Press c to close up" => after(moment, "c").state.game.stage is :over

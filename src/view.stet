@@ -71,13 +71,13 @@ fn play(edit state: App, rows: Size) {
   cabinets_view.show(state, has_rails: rows >= rows_for_rails)
   narration(state)
   notebook_view.show(state)
-  if state.is_holding_chalk { chalk_keys() } else { usual_keys(state) }
+  if state.is_holding_chalk() { chalk_keys() } else { usual_keys(state) }
 }
 
 fn usual_keys(state: App) {
   keys = if state.game.stage is not :over {
     "mulws filter  x clear  k chalk  c call"
-  } else if state.is_reviewing_chalk {
+  } else if state.is_reviewing_chalk() {
     "mulws filter  x clear  k labels  n new"
   } else if state.chalk.is_used {
     "mulws filter  x clear  k chalk  n new"
@@ -98,22 +98,26 @@ fn chalk_keys() {
 }
 
 fn handle_keys(edit state: App) {
-  if ui.is_pressed(:left) { state.move(-1, 0) }
-  if ui.is_pressed(:right) { state.move(1, 0) }
-  if ui.is_pressed(:up) { state.move(0, -1) }
-  if ui.is_pressed(:down) { state.move(0, 1) }
+  if ui.is_pressed(:left) { state.move(:left) }
+  if ui.is_pressed(:right) { state.move(:right) }
+  if ui.is_pressed(:up) { state.move(:up) }
+  if ui.is_pressed(:down) { state.move(:down) }
   if ui.is_pressed(:char('c')) { state.move_on() }
   if ui.is_pressed(:char('n')) { state.start_again(random_workshop()) }
   if ui.is_pressed(:char('z')) { take_back(edit state) }
   if ui.is_pressed(:char('?')) { state.is_reading_letter = true }
-  if state.is_holding_chalk { handle_chalk_keys(edit state) } else { handle_usual_keys(edit state) }
+  if state.is_holding_chalk() {
+    handle_chalk_keys(edit state)
+  } else {
+    handle_usual_keys(edit state)
+  }
 }
 
 fn take_back(edit state: App) {
-  had_chalk = state.is_holding_chalk
+  had_chalk = state.is_holding_chalk()
   if not state.take_back() {
     state.last_key = :nothing_to_take_back
-  } else if had_chalk and not state.is_holding_chalk {
+  } else if had_chalk and not state.is_holding_chalk() {
     state.last_key = :came_back
   }
 }

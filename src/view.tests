@@ -33,8 +33,8 @@ pub fn Player.resize(edit self, size: (Int, Int)) {
 
 // The arrows that lead to a drawer, or with a row of -1 to a top.
 pub fn Player.way_to(self, cabinet: Int, row: Int) -> Text {
-  across = cabinet - @state.cursor.cabinet
-  along = row - if @state.is_on_top { -1 } else { @state.cursor.row }
+  across = cabinet - @state.selected_drawer().cabinet
+  along = row - if @state.selected() is :drawer(drawer) { drawer.row } else { -1 }
   sideways = if across < 0 { left.repeat(-across) } else { right.repeat(across) }
   upright = if along < 0 { up.repeat(-along) } else { down.repeat(along) }
   sideways + upright
@@ -74,7 +74,7 @@ pub fn moments_of_day(seed: Int) -> List<App> {
 
     moments.push(player.state)
     if player.state.is_reading_letter { _ = player.press("?") }
-    if player.state.is_holding_chalk { _ = player.press("k") }
+    if player.state.is_holding_chalk() { _ = player.press("k") }
     played = player.state.game
     shut = all_drawers.filter(drawer => not played.opened.has(drawer))
     _ = match played.stage {
@@ -336,7 +336,7 @@ test "at the end, the filter still lights up an opened drawer" {
   // One press filters by the selected drawer, whose things share two features.
   lighting_keys = ["m", "u", "l", "w", "s"].count(key => {
     screen = player.screen_after("x{key}")
-    read_face(screen, player.state.cursor).1.background == :numbered(28)
+    read_face(screen, player.state.selected_drawer()).1.background == :numbered(28)
   })
 
   expect lighting_keys == 2
