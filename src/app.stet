@@ -1,7 +1,7 @@
 // A game, and where the player is in it. This module knows nothing about the screen.
 import ./chalk { Chalk, Tally }
 import ./filing { Drawer, System }
-import ./game { Game, Outcome }
+import ./game { Game, Outcome, Stage }
 import ./items { Feature, Item, Value }
 import ./notebook { Filter }
 import ./places { Direction, Place }
@@ -11,6 +11,9 @@ pub type Mode =
   | usual(Drawer)
   | chalking(Place)
   | reviewing(Drawer)  // At the end, the player's marks show in place of his labels.
+
+// What the player is told about the drawer that they last pulled.
+pub type Message = looked_in(Drawer) | reopened(Drawer) | wrong(Drawer) | stays_shut(Drawer)
 
 // Something that can't be taken back, and so may be asked about first.
 pub type Question = quit | start_again | open
@@ -31,8 +34,7 @@ pub type App {
   pub last_key: LastKey = :ordinary,
   pub readonly mode: Mode = :usual(Drawer { cabinet: 0, row: 0 }),
   pub readonly filter: Filter = Filter {},
-  // The drawer that was last pulled, and what came of it.
-  pub readonly last_pull: (Drawer, Outcome)? = none,
+  pub readonly message: Message? = none,
   pub readonly chalk: Chalk = Chalk.new(),
   // Everything as it was just before the last step, which in turn has the step before that. It's
   // none if there's nothing to take back.
@@ -168,7 +170,7 @@ pub fn App.start_again(edit self, workshop_number: Int) {
     @workshop_number == workshop_number
       and identical(@game, Game.new(workshop_number))
       and @filter == Filter {}
-      and @last_pull is none
+      and @message is none
       and @chalk.marks.is_empty()
       and not @chalk.is_used
       and @earlier is none
@@ -214,22 +216,22 @@ pub fn App.pull(edit self) {
   // It pulls the selected drawer, once, and does nothing else to the game.
   claim identical(@game, after_opening(old @game, drawer)) and @mode == old @mode
 
-  // A drawer that stays shut costs nothing and leaves the filter alone. Only the news changes, and
-  // that's the same whatever is inside.
+  // A drawer that stays shut costs nothing and leaves the filter alone. Only the message changes,
+  // and that's the same whatever is inside.
   claim if not @game.opened.has(drawer) {
-    identical(self, App { ..old self, last_pull: (drawer, :refused), earlier: @earlier })
+    identical(self, App { ..old self, message: :stays_shut(drawer), earlier: @earlier })
   }
 
   // Opening a drawer never changes a mark.
   claim identical(@chalk, old @chalk)
 
   // The player is told that a drawer stays shut just when the one that they pulled does.
-  claim @refused_drawer() == if @game.opened.has(drawer) { none } else { some(drawer) }
+  claim (@message is some(:stays_shut(_))) == not @game.opened.has(drawer)
 
   before = Frozen.of(self)
   pulled = @selected_drawer()
   outcome = @game.open(pulled)
-  @last_pull = (pulled, outcome)
+  @message = message_about(pulled, outcome, @game.stage)
 
   // A filter would hide some of what's in the drawer.
   if outcome is not :refused { @filter = Filter {} }
@@ -237,20 +239,21 @@ pub fn App.pull(edit self) {
   // What's been seen can't be unseen, so there's no going back past a newly opened drawer.
   if outcome is :looked | :wrong | :found {
     @earlier = none
-  } else if @filter != before.filter or @news() != before.news() {
+  } else if @filter != before.filter or @message != before.message {
     @earlier = before
   }
 }
 
-// The last pull, if the message tells of it. Between customers and at the end, only a drawer that
-// stays shut is news.
-fn App.news(self) -> (Drawer, Outcome)? {
-  if @game.stage is :served(_) | :over and @refused_drawer() is none { none } else { @last_pull }
-}
-
-// The drawer that was last pulled, if it stayed shut.
-pub fn App.refused_drawer(self) -> Drawer? {
-  if @last_pull is some((drawer, :refused)) { drawer } else { none }
+// A find has no message, since the stage tells of it. That line and those at the end only give way
+// to a drawer that stays shut.
+fn message_about(drawer: Drawer, outcome: Outcome, stage: Stage) -> Message? {
+  match outcome {
+    :looked => :looked_in(drawer)
+    :wrong => :wrong(drawer)
+    :refused => :stays_shut(drawer)
+    :reopened if stage is :browsing | :searching(_) => :reopened(drawer)
+    :reopened | :found => none
+  }
 }
 
 pub fn App.move_on(edit self) {
@@ -260,12 +263,12 @@ pub fn App.move_on(edit self) {
   claim identical(@game, after_moving_on(old @game))
     and @selected_drawer() == old @selected_drawer()
 
-  // Calling a customer or closing up clears the news, and a call that does nothing leaves it.
+  // Calling a customer or closing up clears the message, and a call that does nothing leaves it.
   // Either way, the chalk is put down.
   claim if @game.stage == old @game.stage {
     identical(self, App { ..old self, mode: @mode, earlier: @earlier })
   } else {
-    @last_pull is none
+    @message is none
   }
 
   claim not @is_holding_chalk() and @is_reviewing_chalk() == old @is_reviewing_chalk()
@@ -276,7 +279,7 @@ pub fn App.move_on(edit self) {
   if not @game.can_move_on() { return }
   if @game.stage is :browsing { @chalk.keep_early_marks() }
   @game.move_on()
-  @last_pull = none
+  @message = none
   @filter = Filter {}
 
   // The first call fixes the early marks, and closing up shows his system, so those two are final.

@@ -1,8 +1,7 @@
 // What the game says to the player.
 import ./app { App }
 import ./chalk { Tally }
-import ./filing { Drawer }
-import ./game { customer_count, points_per_find }
+import ./game { Stage, customer_count, points_per_find }
 import ./places { all_places }
 
 pub type Mood = plain | good | bad
@@ -48,14 +47,33 @@ fn reply(state: App) -> Text? {
   }
 }
 
-fn browsing(state: App) -> [Line; 2] {
-  event = match state.last_pull {
-    none => "Nothing is labeled, but everything has its place."
-    some((drawer, :reopened)) => reopening(drawer)
-    some((drawer, :refused)) => "You have no looks left, so {drawer.name()} stays shut."
-    some((drawer, _)) => "You open {drawer.name()}. What do these things have in common?"
+// The words for the message, if there is one. Each stage says which of its lines they replace.
+fn message_line(state: App) -> Line? {
+  match try state.message {
+    :looked_in(drawer) => Line {
+      text: "You open {drawer.name()}. What do these things have in common?",
+    }
+    :reopened(drawer) => Line { text: "You look through {drawer.name()} again, which is free." }
+    :wrong(drawer) => Line {
+      text: "It isn't in {drawer.name()}, and that costs a point. But what is in there?",
+      mood: :bad,
+    }
+    :stays_shut(drawer) => Line {
+      text: "{why_shut(state.game.stage)}, so {drawer.name()} stays shut.",
+    }
   }
+}
 
+// No drawer stays shut while a customer waits.
+table why_shut(stage: Stage) -> Str {
+  :browsing => "You have no looks left"
+  :over     => "The day is over"
+  else      => "Nobody is waiting"
+}
+
+fn browsing(state: App) -> [Line; 2] {
+  event = message_line(state)
+    else Line { text: "Nothing is labeled, but everything has its place." }
   advice = match state.game.looks_left {
     0 => Line { text: "Study your notebook, then press c to call the first customer.", mood: :good }
     _ if state.is_holding_chalk() => Line {
@@ -65,20 +83,13 @@ fn browsing(state: App) -> [Line; 2] {
     else => Line { text: "Filter with m, u, l, w or s to see where else such things turn up." }
   }
 
-  [Line { text: event }, advice]
+  [event, advice]
 }
 
 fn searching(state: App) -> [Line; 2] {
   visitor = customer(state, state.game.finds)
-  advice = match state.last_pull {
-    some((drawer, :wrong)) => Line {
-      text: "It isn't in {drawer.name()}, and that costs a point. But what is in there?",
-      mood: :bad,
-    }
-    some((drawer, _)) => Line { text: reopening(drawer) }
-    none => Line { text: "Which drawer is it in? Each wrong one costs a point." }
-  }
-
+  advice = message_line(state)
+    else Line { text: "Which drawer is it in? Each wrong one costs a point." }
   [Line { text: "{visitor.title} comes in. \"{visitor.request}\"" }, advice]
 }
 
@@ -94,12 +105,9 @@ fn served(state: App, item_name: Str) -> [Line; 2] {
     "That was the last customer. Press c to close up."
   }
 
-  event = match state.refused_drawer() {
-    some(drawer) => Line { text: "Nobody is waiting, so {drawer.name()} stays shut." }
-    none => Line {
-      text: "Found it! {visitor.title} is glad of the {item_name}. You earn {points_per_find} points.",
-      mood: :good,
-    }
+  event = message_line(state) else Line {
+    text: "Found it! {visitor.title} is glad of the {item_name}. You earn {points_per_find} points.",
+    mood: :good,
   }
 
   [event, Line { text: advice }]
@@ -129,8 +137,8 @@ pub fn chalk_line(tally: Tally) -> Text {
 // The line that follows the narration once the day is over.
 pub fn parting_line(state: App) -> Text {
   choices = "Press n for a new workshop, or q to quit."
-  drawer = state.refused_drawer() else return choices
-  "The day is over, so {drawer.name()} stays shut. {choices}"
+  message = message_line(state) else return choices
+  "{message.text} {choices}"
 }
 
 table verdict(points_lost: Int, knew_cabinets: Bool) -> Str {
@@ -140,8 +148,6 @@ table verdict(points_lost: Int, knew_cabinets: Bool) -> Str {
   3..=6 | false => "Not bad, but be sure of the cabinet before the drawer."
   _     | _     => "I could hear the rummaging from my garden."
 }
-
-fn reopening(drawer: Drawer) -> Text { "You look through {drawer.name()} again, which is free." }
 
 // The villagers come in turn, and each workshop begins with a different one.
 fn customer(state: App, earlier_visits: Size) -> Customer {
