@@ -8,9 +8,11 @@ limits src/main.stet
   // copy of the game, and so learn what the player hasn't seen.
   only src/workshop may use src/filing.invent
   only src/game may use src/workshop.stet
-  only src/app may use src/game.Game.new, src/game.Game.open, src/game.Game.move_on
+  only src/scene may use src/game.Game.new, src/game.Game.open, src/game.Game.move_on
+  only src/app may use src/scene.Scene.new, src/history.stet
+  only src/app, src/history may use src/scene.after_opening, src/scene.after_moving_on
   only src/main may use src/app.App.new
-  only src/view may use src/app.App.pull, src/app.App.move_on, src/app.App.start_again
 
-  // Only the player's keys change a mark.
-  only src/view may use src/app.App.write_mark, src/app.App.rub_out_mark, src/app.App.take_back
+  // Only the player's keys change a game or a mark.
+  only src/history may use src/scene.Scene.act
+  only src/view may use src/app.App.act, src/app.App.take_back, src/app.App.start_again

@@ -46,7 +46,7 @@ fn write(edit player: Player, name: Str, label: Str) {
   walk_to(edit player, name)
   for _ in 0..5 {
     _ = player.press(feature.title[..1].lower_ascii())
-    if player.state.chalk.mark(player.state.selected())?.label() == label { return }
+    if player.now().chalk.mark(player.now().selected())?.label() == label { return }
   }
 
   panic("the key never came to {label}")
@@ -101,8 +101,8 @@ test "chalking leaves the message alone, and c puts the chalk down and calls a c
   expect lines[0].starts_with("The clockmaker") and lines[2].starts_with("Find: dip pen")
   expect front(called, "C1") == "╺ bought ━╸"
 
-  marks = copy player.state.chalk.marks
-  expect player.press("m").contains("Filter:        bone") and player.state.chalk.marks == marks
+  marks = copy player.now().chalk.marks
+  expect player.press("m").contains("Filter:        bone") and player.now().chalk.marks == marks
 }
 
 test "the chalk stays in hand while the letter is read" {
@@ -270,7 +270,7 @@ test "at the end, k swaps his labels for the marks, and flags each that isn't ri
 test "while the marks show, the other keys work as usual and change none" {
   var player = at_end_with_mixed_marks()
   _ = player.press("k")
-  marks = copy player.state.chalk.marks
+  marks = copy player.now().chalk.marks
   expect player.pull_named("E5").contains("The day is over, so E5 stays shut.")
 
   walk_to(edit player, "A1")
@@ -279,7 +279,7 @@ test "while the marks show, the other keys work as usual and change none" {
 
   swapped = player.press("kk")
   expect swapped == filtered.text() and swapped.contains("E5 stays shut")
-  expect flagged(player.screen_after("x")) == ["A1", "E5"] and player.state.chalk.marks == marks
+  expect flagged(player.screen_after("x")) == ["A1", "E5"] and player.now().chalk.marks == marks
 }
 
 test "a new game starts with no marks" {

@@ -49,7 +49,7 @@ const promises = [
   "Chalk your guesses on drawers and cabinet tops",
   // The claim on `is_flagged`.
   "A guess gets a ✗ once you see a thing there that doesn't fit",
-  // The claims on `App.chalk_tally`.
+  // The claims on `Scene.chalk_tally`.
   "I'll judge them at the end",
 ]
 

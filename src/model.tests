@@ -543,14 +543,14 @@ fn choose_slips(edit hand: Rng) -> List<Text> {
 
 fn model_of(player: Player) -> Model {
   Model {
-    contents: Map.of(all_drawers, drawer => (drawer, copy game.peek(player.state.game, drawer))),
+    contents: Map.of(all_drawers, drawer => (drawer, copy game.peek(player.now().game, drawer))),
   }
 }
 
 // Types the keys in one burst, and compares the screen with the model.
 fn press_in_both(edit player: Player, edit model: Model, keys: [Text]) {
   screen = player.screen_after(keys.join(""))
-  request: Item? = if player.state.game.stage is :searching(item) { item } else { none }
+  request: Item? = if player.now().game.stage is :searching(item) { item } else { none }
   for key in keys { model.press(key, request) }
   model.expect_screen(screen)
   expect not player.has_quit()

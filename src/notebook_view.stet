@@ -1,10 +1,10 @@
 // Draws the notebook: a table of the things seen so far, under the filter.
 import extra/term_ui as ui
 import extra/tui { Color, Run, Style }
-import ./app { App }
 import ./items { Feature, Item, value_count }
 import ./notebook { Entry }
 import ./places { Place }
+import ./scene { Scene }
 
 const place_width = 6
 const name_width = 15
@@ -17,25 +17,25 @@ const rows_above_entries = 3
 const value_colors: [Color; value_count] = [:cyan, :yellow, :magenta, :green, :usual]
 const muted = Style { dim: true }
 
-pub fn show(state: App) {
+pub fn show(scene: Scene) {
   ui.with_size((columns, rows) => {
     height = max(rows - rows_above_entries, 0)
-    listed = notebook.entries(state.game, state.filter)
-    start = notebook.page_start(listed, state.selected_drawer(), height)
+    listed = notebook.entries(scene.game, scene.filter)
+    start = notebook.page_start(listed, scene.selected_drawer(), height)
     page = listed[start..].first_items(height)
-    heading(state, listed.size, above: start, below: listed.size - start - page.size, columns)
+    heading(scene, listed.size, above: start, below: listed.size - start - page.size, columns)
     titles()
-    filter_row(state)
-    entry_rows(listed, start, start + page.size, state.selected())
-    if page.is_empty() and state.filter.is_set() {
+    filter_row(scene)
+    entry_rows(listed, start, start + page.size, scene.selected())
+    if page.is_empty() and scene.filter.is_set() {
       ui.label("Nothing you've seen matches. Press x to clear the filter.", align: :center)
     }
   })
 }
 
-fn heading(state: App, listed: Size, above: Int, below: Int, columns: Size) {
-  seen = notebook.entries(state.game).size
-  matching = if state.filter.is_set() { "{listed} of " } else { "" }
+fn heading(scene: Scene, listed: Size, above: Int, below: Int, columns: Size) {
+  seen = notebook.entries(scene.game).size
+  matching = if scene.filter.is_set() { "{listed} of " } else { "" }
   var text = "── Notebook: {matching}{seen} things seen "
   if above > 0 { text.add("── {above} above ") }
   if below > 0 { text.add("── {below} below ") }
@@ -53,10 +53,10 @@ fn titles() {
   ui.styled_text(runs, wraps: false)
 }
 
-fn filter_row(state: App) {
+fn filter_row(scene: Scene) {
   var runs: List<Run> = [cell("", place_width, muted), cell("Filter:", name_width, muted)]
   for feature in Feature.all {
-    if state.filter.value(feature) is some(value) {
+    if scene.filter.value(feature) is some(value) {
       label = feature.label(value)
       runs.push(Run { text: label, style: Style { color: value_colors[value], reverse: true } })
       runs.push(cell("", feature_width - label.size, muted))

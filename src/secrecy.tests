@@ -20,7 +20,7 @@ fn without_number(screen: Frame, number: Int) -> List<List<Run>> {
 
 // Returns whether the request is in another drawer in the twin.
 fn expect_same_as_twin(edit player: Player, size: (Int, Int), edit rng: Rng) -> Bool {
-  number = player.state.workshop_number
+  number = player.now().workshop_number
   var twin = sit_down(size: size)
   twin.state = app.twin_of(player.state, number + number_gap, edit rng)
   key = keys_that_open_nothing[rng.below(keys_that_open_nothing.size)]
@@ -29,14 +29,14 @@ fn expect_same_as_twin(edit player: Player, size: (Int, Int), edit rng: Rng) -> 
       == without_number(twin.screen_after(keys), number + number_gap)
   }
 
-  player.state.game.stage is :searching(_) and player.right_drawer() != twin.right_drawer()
+  player.now().game.stage is :searching(_) and player.right_drawer() != twin.right_drawer()
 }
 
 // Pulls a drawer that won't open, in the game and in its twin, and compares what each then shows.
 fn expect_same_refusal(edit player: Player, size: (Int, Int), edit rng: Rng) {
-  shut = all_drawers.filter(drawer => not player.state.game.opened.has(drawer))
+  shut = all_drawers.filter(drawer => not player.now().game.opened.has(drawer))
   drawer = rng.choice(shut) else return
-  number = player.state.workshop_number
+  number = player.now().workshop_number
   var twin = sit_down(size: size)
   twin.state = app.twin_of(player.state, number + number_gap, edit rng)
   expect player.pull(drawer).contains("{drawer.name()} stays shut")
@@ -47,7 +47,7 @@ fn expect_same_refusal(edit player: Player, size: (Int, Int), edit rng: Rng) {
 
 // Writes on a few places, in the game and in its twin, and compares the screens after each key.
 fn expect_same_chalking(edit player: Player, size: (Int, Int), edit rng: Rng) {
-  number = player.state.workshop_number
+  number = player.now().workshop_number
   var twin = sit_down(size: size)
   twin.state = app.twin_of(player.state, number + number_gap, edit rng)
   _ = player.press("k")
@@ -67,7 +67,7 @@ fn expect_same_chalking(edit player: Player, size: (Int, Int), edit rng: Rng) {
 // Takes a few steps in the game and in its twin, and then takes back more than that. The game
 // mustn't have any step to take back yet, since a twin doesn't.
 fn expect_same_taking_back(edit player: Player, edit rng: Rng) {
-  number = player.state.workshop_number
+  number = player.now().workshop_number
   var twin = sit_down()
   twin.state = app.twin_of(player.state, number + number_gap, edit rng)
   for keys in ["m", "\r", "k", "{right}s", "k", "z", "z", "z", "z", "z", "z"] {
@@ -89,16 +89,16 @@ fn expect_secret_game(seed: Int, uses_chalk: Bool = false) -> Int {
   }
 
   loop {
-    if uses_chalk and player.state.game.stage is not :over {
+    if uses_chalk and player.now().game.stage is not :over {
       expect_same_chalking(edit player, size, edit rng)
     }
 
     if expect_same_as_twin(edit player, size, edit rng) { moved_requests += 1 }
-    if player.state.game.stage is not :searching(_) {
+    if player.now().game.stage is not :searching(_) {
       expect_same_refusal(edit player, size, edit rng)
     }
 
-    match player.state.game.stage {
+    match player.now().game.stage {
       :browsing | :served(_) => _ = player.press("c")
       :searching(_) if rng.chance(0.5) => _ = player.pull(all_drawers[rng.below(25)])
       :searching(_) => _ = player.pull(player.right_drawer())
@@ -129,10 +129,10 @@ test "what z shows depends only on what the player has seen" {
 
   for _ in 0..6 {
     _ = player.press("c")
-    shut = all_drawers.filter(drawer => not player.state.game.opened.has(drawer))
+    shut = all_drawers.filter(drawer => not player.now().game.opened.has(drawer))
     _ = player.pull(shut[rng.below(shut.size)])
     expect_same_taking_back(edit player, edit rng)
-    if player.state.game.stage is :searching(_) { _ = player.pull(player.right_drawer()) }
+    if player.now().game.stage is :searching(_) { _ = player.pull(player.right_drawer()) }
   }
 }
 
@@ -140,12 +140,12 @@ test "a question depends only on what the player has seen" {
   var rng = random.new(1), moved_requests = 0
   moments = moments_of_day(1006) + moments_of_day(1007)
   for moment in moments.filter(each => not each.is_reading_letter) {
-    number = moment.workshop_number
+    number = moment.now().workshop_number
     var player = resume(moment)
-    if moment.is_holding_chalk() { _ = player.press("k") }
+    if moment.now().is_holding_chalk() { _ = player.press("k") }
 
     // The drawer that holds the request is asked about like any other.
-    if moment.game.stage is :searching(_) {
+    if moment.now().game.stage is :searching(_) {
       home = player.right_drawer()
       _ = player.press(player.way_to(home.cabinet, home.row))
     }
@@ -156,7 +156,7 @@ test "a question depends only on what the player has seen" {
         == without_number(twin.screen_after(keys), number + number_gap)
     }
 
-    if moment.game.stage is :searching(_) and player.right_drawer() != twin.right_drawer() {
+    if moment.now().game.stage is :searching(_) and player.right_drawer() != twin.right_drawer() {
       moved_requests += 1
     }
   }

@@ -146,8 +146,8 @@ fn all_keys() -> List<Text> {
 // The program has ended, or the game of that moment has given way to another.
 fn has_lost_game(player: Player, moment: App) -> Bool {
   player.has_quit()
-    or player.state.workshop_number != moment.workshop_number
-    or player.state.game.opened.size < moment.game.opened.size
+    or player.now().workshop_number != moment.now().workshop_number
+    or player.now().game.opened.size < moment.now().game.opened.size
 }
 
 test "at the cabinets, a game is only thrown away by q or n twice in a row" {
@@ -155,7 +155,7 @@ test "at the cabinets, a game is only thrown away by q or n twice in a row" {
   for index, key in all_keys() {
     // Each key is tried at the end, and at every tenth moment before it.
     for age, moment in moments {
-      if (age + index) % 10 != 0 and moment.game.stage is not :over and key is not "q" | "n" {
+      if (age + index) % 10 != 0 and moment.now().game.stage is not :over and key is not "q" | "n" {
         continue
       }
 
@@ -164,15 +164,16 @@ test "at the cabinets, a game is only thrown away by q or n twice in a row" {
       expect not has_lost_game(player, moment)
       _ = player.press(key)
       expect has_lost_game(player, moment)
-        == (key == "q" or (key == "n" and moment.game.stage is :over))
+        == (key == "q" or (key == "n" and moment.now().game.stage is :over))
     }
   }
 }
 
 test "any other key withdraws a question, and does just what it would have done" {
   (asking_key, is_over) = each(("q", false), ("q", true), ("n", true))
-  moments = moments_of_day(3)
-    .filter(moment => not moment.is_reading_letter and (moment.game.stage is :over) == is_over)
+  moments = moments_of_day(3).filter(
+    moment => not moment.is_reading_letter and (moment.now().game.stage is :over) == is_over
+  )
   for index, key in all_keys().filter(each => each != asking_key) {
     moment = moments[index % moments.size]
     var player = resume(moment), unasked = resume(moment)
@@ -187,7 +188,7 @@ test "any other key withdraws a question, and does just what it would have done"
 
 // The drawers that have been opened, the looks that are left and the score.
 fn standing(player: Player) -> (Int, Int, Int) {
-  played = player.state.game
+  played = player.now().game
   (played.opened.size, played.looks_left, played.score())
 }
 
@@ -208,8 +209,8 @@ test "Enter or Space asks just when it could be one too many, and would open a d
   )
   moments = moments_of_day(4).filter(moment => {
     not moment.is_reading_letter
-      and not moment.is_holding_chalk()
-      and moment.game.stage is not :over
+      and not moment.now().is_holding_chalk()
+      and moment.now().game.stage is not :over
   })
 
   var questions = 0
@@ -224,7 +225,7 @@ test "Enter or Space asks just when it could be one too many, and would open a d
     pulled = sure.screen_after("p{pull}")
     if should_ask and standing(sure) != before {
       expect second_line(edit player, pull)
-        == "Press Enter again to open {player.state.selected_drawer().name()}."
+        == "Press Enter again to open {player.now().selected_drawer().name()}."
       expect standing(player) == before
       expect player.screen_after(answer).runs() == pulled.runs()
       questions += 1

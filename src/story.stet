@@ -1,8 +1,9 @@
 // What the game says to the player.
-import ./app { App }
+import ./app { LastKey }
 import ./chalk { Tally }
 import ./game { Stage, customer_count, points_per_find }
 import ./places { all_places }
+import ./scene { Scene }
 
 pub type Mood = plain | good | bad
 
@@ -23,33 +24,33 @@ table Customer | title: Str       | request: Str {
 }
 
 // Two lines: what's going on, and then what to make of it.
-pub fn narration(state: App) -> [Line; 2] {
-  var lines = match state.game.stage {
-    :browsing => browsing(state)
-    :searching(_) => searching(state)
-    :served(item) => served(state, item.name())
-    :over => ending(state)
+pub fn narration(scene: Scene, last_key: LastKey) -> [Line; 2] {
+  var lines = match scene.game.stage {
+    :browsing => browsing(scene)
+    :searching(_) => searching(scene)
+    :served(item) => served(scene, item.name())
+    :over => ending(scene)
   }
 
   // A customer speaks in the first line, so that's never the one to give way.
-  if reply(state) is some(text) { lines[1] = Line { text } }
+  if reply(scene, last_key) is some(text) { lines[1] = Line { text } }
   lines
 }
 
 // What's said in answer to the last key, until the next.
-fn reply(state: App) -> Text? {
-  match state.last_key {
+fn reply(scene: Scene, last_key: LastKey) -> Text? {
+  match last_key {
     :ordinary | :came_back => none
     :nothing_to_take_back => "Nothing to take back."
     :asked(:quit) => "Press q again to quit."
     :asked(:start_again) => "Press n again for a new workshop."
-    :asked(:open) => "Press Enter again to open {state.selected_drawer().name()}."
+    :asked(:open) => "Press Enter again to open {scene.selected_drawer().name()}."
   }
 }
 
 // The words for the message, if there is one. Each stage says which of its lines they replace.
-fn message_line(state: App) -> Line? {
-  match try state.message {
+fn message_line(scene: Scene) -> Line? {
+  match try scene.message {
     :looked_in(drawer) => Line {
       text: "You open {drawer.name()}. What do these things have in common?",
     }
@@ -59,7 +60,7 @@ fn message_line(state: App) -> Line? {
       mood: :bad,
     }
     :stays_shut(drawer) => Line {
-      text: "{why_shut(state.game.stage)}, so {drawer.name()} stays shut.",
+      text: "{why_shut(scene.game.stage)}, so {drawer.name()} stays shut.",
     }
   }
 }
@@ -71,12 +72,12 @@ table why_shut(stage: Stage) -> Str {
   else      => "Nobody is waiting"
 }
 
-fn browsing(state: App) -> [Line; 2] {
-  event = message_line(state)
+fn browsing(scene: Scene) -> [Line; 2] {
+  event = message_line(scene)
     else Line { text: "Nothing is labeled, but everything has its place." }
-  advice = match state.game.looks_left {
+  advice = match scene.game.looks_left {
     0 => Line { text: "Study your notebook, then press c to call the first customer.", mood: :good }
-    _ if state.is_holding_chalk() => Line {
+    _ if scene.is_holding_chalk() => Line {
       text: "Write a guess with m, u, l, w or s, or press k to put the chalk down.",
     }
     game.look_count => Line { text: "Choose a drawer with the arrows, and open it with Enter." }
@@ -86,26 +87,26 @@ fn browsing(state: App) -> [Line; 2] {
   [event, advice]
 }
 
-fn searching(state: App) -> [Line; 2] {
-  visitor = customer(state, state.game.finds)
-  advice = message_line(state)
+fn searching(scene: Scene) -> [Line; 2] {
+  visitor = customer(scene, scene.game.finds)
+  advice = message_line(scene)
     else Line { text: "Which drawer is it in? Each wrong one costs a point." }
   [Line { text: "{visitor.title} comes in. \"{visitor.request}\"" }, advice]
 }
 
-fn served(state: App, item_name: Str) -> [Line; 2] {
-  proved require state.game.stage is :served(_)
+fn served(scene: Scene, item_name: Str) -> [Line; 2] {
+  proved require scene.game.stage is :served(_)
 
-  visitor = customer(state, state.game.finds - 1)
-  advice = if state.game.has_more_customers() {
+  visitor = customer(scene, scene.game.finds - 1)
+  advice = if scene.game.has_more_customers() {
     "Press c to call the next customer."
-  } else if state.game.finds < customer_count {
+  } else if scene.game.finds < customer_count {
     "Every drawer is open, so there's nothing left to find. Press c to close up."
   } else {
     "That was the last customer. Press c to close up."
   }
 
-  event = message_line(state) else Line {
+  event = message_line(scene) else Line {
     text: "Found it! {visitor.title} is glad of the {item_name}. You earn {points_per_find} points.",
     mood: :good,
   }
@@ -113,11 +114,11 @@ fn served(state: App, item_name: Str) -> [Line; 2] {
   [event, Line { text: advice }]
 }
 
-fn ending(state: App) -> [Line; 2] {
-  proved require state.game.stage is :over
+fn ending(scene: Scene) -> [Line; 2] {
+  proved require scene.game.stage is :over
 
-  played = state.game
-  shown = if state.is_reviewing_chalk() { "Your chalk" } else { "His system" }
+  played = scene.game
+  shown = if scene.is_reviewing_chalk() { "Your chalk" } else { "His system" }
   best = customer_count * points_per_find
   mistakes = played.wrong_drawers.with_noun("wrong drawer", "wrong drawers")
   words = verdict(best - played.score(), played.knew_cabinets())
@@ -135,9 +136,9 @@ pub fn chalk_line(tally: Tally) -> Text {
 }
 
 // The line that follows the narration once the day is over.
-pub fn parting_line(state: App) -> Text {
+pub fn parting_line(scene: Scene) -> Text {
   choices = "Press n for a new workshop, or q to quit."
-  message = message_line(state) else return choices
+  message = message_line(scene) else return choices
   "{message.text} {choices}"
 }
 
@@ -150,7 +151,7 @@ table verdict(points_lost: Int, knew_cabinets: Bool) -> Str {
 }
 
 // The villagers come in turn, and each workshop begins with a different one.
-fn customer(state: App, earlier_visits: Size) -> Customer {
+fn customer(scene: Scene, earlier_visits: Size) -> Customer {
   count = Customer.all.size
-  Customer.all[(state.workshop_number.floor_mod(count) + earlier_visits) % count]
+  Customer.all[(scene.workshop_number.floor_mod(count) + earlier_visits) % count]
 }

@@ -1,4 +1,5 @@
 // What the game says about the player's keys and mistakes is true. The examples are in workshop 7.
+import ./app { App }
 import ./chalking { after_ten_looks, in_workshop_7 }
 import ./view { Player, moments_of_day, resume, right, story_lines }
 
@@ -77,27 +78,27 @@ fn is_good_advice(sentence: Str, moment: App) -> Bool? {
   feature_keys = ["m", "u", "l", "w", "s"]
   match sentence {
     "Choose a drawer with the arrows, and open it with Enter" =>
-      after(moment, "{right}\r").state.game.opened.size == moment.game.opened.size + 1
+      after(moment, "{right}\r").now().game.opened.size == moment.now().game.opened.size + 1
     "Filter with m, u, l, w or s to see where else such things turn up" => feature_keys.all(key => {
-      next = after(moment, key).state
-      next.filter != moment.filter and next.chalk.marks == moment.chalk.marks
+      next = copy after(moment, key).now()
+      next.filter != moment.now().filter and next.chalk.marks == moment.now().chalk.marks
     })
     "Write a guess with m, u, l, w or s, or press k to put the chalk down" => feature_keys.all(
-      key => after(moment, key).state.chalk.marks != moment.chalk.marks
-    ) and not after(moment, "k").state.is_holding_chalk()
+      key => after(moment, key).now().chalk.marks != moment.now().chalk.marks
+    ) and not after(moment, "k").now().is_holding_chalk()
     "Study your notebook, then press c to call the first customer"
-      | "Press c to call the next customer" => after(moment, "c").state.game.stage is :searching(_)
-    "Press c to close up" => after(moment, "c").state.game.stage is :over
-    "Press x to clear the filter" => not after(moment, "x").state.filter.is_set()
+      | "Press c to call the next customer" => after(moment, "c").now().game.stage is :searching(_)
+    "Press c to close up" => after(moment, "c").now().game.stage is :over
+    "Press x to clear the filter" => not after(moment, "x").now().filter.is_set()
     "Press q again to quit" => after(moment, "q").has_quit()
-    "Press n again for a new workshop" => after(moment, "n").state.game.opened.is_empty()
+    "Press n again for a new workshop" => after(moment, "n").now().game.opened.is_empty()
     // Each of these two asks first, unless it just has.
     "Press n for a new workshop, or q to quit" =>
-      after(moment, "nn").state.game.opened.is_empty() and after(moment, "qq").has_quit()
+      after(moment, "nn").now().game.opened.is_empty() and after(moment, "qq").has_quit()
     else => {
       name = try sentence.strip_prefix("Press Enter again to open ")
-      opened = after(moment, "\r").state.game.opened
-      opened[moment.game.opened.size..].map(drawer => drawer.name()) == ["{name}"]
+      opened = after(moment, "\r").now().game.opened
+      opened[moment.now().game.opened.size..].map(drawer => drawer.name()) == ["{name}"]
     }
   }
 }

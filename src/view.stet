@@ -1,12 +1,13 @@
 // How the screen is laid out, and what each key does.
 import extra/term_ui as ui
 import extra/tui { Style }
-import ./app { App, Question, random_workshop }
+import ./app { App, LastKey, Question, random_workshop }
 import ./cabinets_view
 import ./game { Game, customer_count }
 import ./items { Feature }
 import ./letter
 import ./notebook_view
+import ./scene { Scene, Turn }
 import ./story { Mood }
 
 const min_columns = 80
@@ -67,19 +68,20 @@ fn read_letter(edit state: App) {
 
 fn play(edit state: App, rows: Size) {
   handle_keys(edit state)
-  header(state)
-  cabinets_view.show(state, has_rails: rows >= rows_for_rails)
-  narration(state)
-  notebook_view.show(state)
-  if state.is_holding_chalk() { chalk_keys() } else { usual_keys(state) }
+  scene = state.now()
+  header(scene)
+  cabinets_view.show(scene, has_rails: rows >= rows_for_rails)
+  narration(scene, state.last_key)
+  notebook_view.show(scene)
+  if scene.is_holding_chalk() { chalk_keys() } else { usual_keys(scene) }
 }
 
-fn usual_keys(state: App) {
-  keys = if state.game.stage is not :over {
+fn usual_keys(scene: Scene) {
+  keys = if scene.game.stage is not :over {
     "mulws filter  x clear  k chalk  c call"
-  } else if state.is_reviewing_chalk() {
+  } else if scene.is_reviewing_chalk() {
     "mulws filter  x clear  k labels  n new"
-  } else if state.chalk.is_used {
+  } else if scene.chalk.is_used {
     "mulws filter  x clear  k chalk  n new"
   } else {
     "m u l w s filter  x clear  n new game"
@@ -102,11 +104,11 @@ fn handle_keys(edit state: App) {
   if ui.is_pressed(:right) { state.move(:right) }
   if ui.is_pressed(:up) { state.move(:up) }
   if ui.is_pressed(:down) { state.move(:down) }
-  if ui.is_pressed(:char('c')) { state.move_on() }
+  if ui.is_pressed(:char('c')) { state.act(:move_on) }
   if ui.is_pressed(:char('n')) { state.start_again(random_workshop()) }
   if ui.is_pressed(:char('z')) { take_back(edit state) }
   if ui.is_pressed(:char('?')) { state.is_reading_letter = true }
-  if state.is_holding_chalk() {
+  if state.now().is_holding_chalk() {
     handle_chalk_keys(edit state)
   } else {
     handle_usual_keys(edit state)
@@ -114,39 +116,43 @@ fn handle_keys(edit state: App) {
 }
 
 fn take_back(edit state: App) {
-  had_chalk = state.is_holding_chalk()
+  had_chalk = state.now().is_holding_chalk()
   if not state.take_back() {
     state.last_key = :nothing_to_take_back
-  } else if had_chalk and not state.is_holding_chalk() {
+  } else if had_chalk and not state.now().is_holding_chalk() {
     state.last_key = :came_back
   }
 }
 
 fn handle_usual_keys(edit state: App) {
-  if is_enter_or_space_pressed() { state.pull() }
+  if is_enter_or_space_pressed() { state.act(:pull) }
   if ui.is_pressed(:char('k')) {
-    if state.game.stage is :over { state.swap_labels() } else { state.take_up_chalk() }
+    if state.now().game.stage is :over {
+      state.act(:swap_labels)
+    } else {
+      state.act(:take_up_chalk)
+    }
   }
 
-  if ui.is_pressed(:char('x')) { state.clear_filter() }
-  if pressed_feature() is some((feature, step)) { state.turn_filter(feature, step) }
+  if ui.is_pressed(:char('x')) { state.act(:clear_filter) }
+  if pressed_feature() is some((feature, step)) { state.act(:turn_filter(feature, step)) }
 }
 
 fn handle_chalk_keys(edit state: App) {
-  if ui.is_pressed(:char('k')) { state.put_down_chalk() }
+  if ui.is_pressed(:char('k')) { state.act(:put_down_chalk) }
   if is_enter_or_space_pressed() {
-    state.put_down_chalk()
+    state.act(:put_down_chalk)
     state.last_key = :came_back
   }
 
-  if ui.is_pressed(:char('x')) { state.rub_out_mark() }
-  if pressed_feature() is some((feature, step)) { state.write_mark(feature, step) }
+  if ui.is_pressed(:char('x')) { state.act(:rub_out_mark) }
+  if pressed_feature() is some((feature, step)) { state.act(:write_mark(feature, step)) }
 }
 
 fn is_enter_or_space_pressed() -> Bool { ui.is_pressed(:enter) or ui.is_pressed(:char(' ')) }
 
 // The feature whose initial was pressed, and a step through its values, which Shift turns backward.
-fn pressed_feature() -> (Feature, i8)? {
+fn pressed_feature() -> (Feature, Turn)? {
   for feature in Feature.all {
     initial = Char(feature.title[0])
     if ui.is_pressed(:char(initial.lower_ascii())) { return (feature, 1) }
@@ -156,11 +162,11 @@ fn pressed_feature() -> (Feature, i8)? {
   none
 }
 
-fn header(state: App) {
+fn header(scene: Scene) {
   ui.row(gap: 1, () => {
     ui.label("The Old Carpenter's Drawers", style: Style { bold: true })
-    ui.label("No. {state.workshop_number}", style: muted, width: :fill)
-    ui.label(progress(state.game), style: Style { bold: true })
+    ui.label("No. {scene.workshop_number}", style: muted, width: :fill)
+    ui.label(progress(scene.game), style: Style { bold: true })
   })
 }
 
@@ -176,18 +182,21 @@ table mood_style(mood: Mood) -> Style {
 }
 
 // The request lines up with the notebook's columns, to be compared with what's below it.
-fn narration(state: App) {
-  tally = state.chalk_tally()
+fn narration(scene: Scene, last_key: LastKey) {
+  tally = scene.chalk_tally()
   ui.column(height: :fixed(if tally is none { 3 } else { 4 }), () => {
-    for line in story.narration(state) { ui.label(line.text, style: mood_style(line.mood)) }
+    for line in story.narration(scene, last_key) {
+      ui.label(line.text, style: mood_style(line.mood))
+    }
+
     if tally is some(counts) {
       ui.label(story.chalk_line(counts), style: Style { bold: true })
     }
 
-    match state.game.stage {
+    match scene.game.stage {
       :searching(item) => notebook_view.item_row("Find:", item, bold: true)
       :served(item) => notebook_view.item_row("Found", item, bold: false)
-      :over => ui.label(story.parting_line(state))
+      :over => ui.label(story.parting_line(scene))
       :browsing => {}
     }
   })

@@ -15,6 +15,8 @@ pub fn sit_down(workshop_number: Int = 1, size: (Int, Int) = (80, 24)) -> Player
   Player { state: App.new(workshop_number), session: ui.Session.new(size) }
 }
 
+pub fn Player.now(self) -> read Scene { @state.now() }
+
 // Returns the screen, with its colors, after these keys are typed.
 pub fn Player.screen_after(edit self, keys: Str) -> tui.Frame {
   @session.send_keys(keys)
@@ -33,8 +35,8 @@ pub fn Player.resize(edit self, size: (Int, Int)) {
 
 // The arrows that lead to a drawer, or with a row of -1 to a top.
 pub fn Player.way_to(self, cabinet: Int, row: Int) -> Text {
-  across = cabinet - @state.selected_drawer().cabinet
-  along = row - if @state.selected() is :drawer(drawer) { drawer.row } else { -1 }
+  across = cabinet - @now().selected_drawer().cabinet
+  along = row - if @now().selected() is :drawer(drawer) { drawer.row } else { -1 }
   sideways = if across < 0 { left.repeat(-across) } else { right.repeat(across) }
   upright = if along < 0 { up.repeat(-along) } else { down.repeat(along) }
   sideways + upright
@@ -52,11 +54,11 @@ pub fn Player.open_shop(edit self) -> Text {
 }
 
 fn Player.wanted(self) -> Item {
-  :searching(item) = @state.game.stage else panic("nobody is waiting")
+  :searching(item) = @now().game.stage else panic("nobody is waiting")
   item
 }
 
-pub fn Player.right_drawer(self) -> Drawer { game.right_drawer_in(@state.game) }
+pub fn Player.right_drawer(self) -> Drawer { game.right_drawer_in(@now().game) }
 
 // A player who carries on from this moment, in the smallest window.
 pub fn resume(moment: App) -> Player { Player { state: moment, session: ui.Session.new((80, 22)) } }
@@ -67,15 +69,15 @@ pub fn moments_of_day(seed: Int) -> List<App> {
   var player = resume(App.new(seed)), hand = random.stream(seed, 1), moments = List<App>()
   keys = [up, down, left, right, "m", "W", "x", "z", "z", "k", "k", "k", "?"]
   loop {
-    for _ in 0..if player.state.game.stage is :over { 8 } else { 3 } {
+    for _ in 0..if player.now().game.stage is :over { 8 } else { 3 } {
       moments.push(player.state)
       _ = player.press(keys[hand.below(keys.size)])
     }
 
     moments.push(player.state)
     if player.state.is_reading_letter { _ = player.press("?") }
-    if player.state.is_holding_chalk() { _ = player.press("k") }
-    played = player.state.game
+    if player.now().is_holding_chalk() { _ = player.press("k") }
+    played = player.now().game
     shut = all_drawers.filter(drawer => not played.opened.has(drawer))
     _ = match played.stage {
       :over => return moments
@@ -95,20 +97,20 @@ test "a game begins with 25 shut drawers" {
 test "the arrows choose a drawer, and Enter or Space opens it once" {
   var player = sit_down()
   screen = player.press("{up}{left}{right}{right}{down}\r\r{left} ")
-  expect player.state.game.opened.map(drawer => drawer.name()) == ["C2", "B2"]
+  expect player.now().game.opened.map(drawer => drawer.name()) == ["C2", "B2"]
   expect screen.contains("8 looks left") and screen.count("╺━╸") == 23
 }
 
 test "a small window says so, and takes no key but q" {
   var player = sit_down(size: each((60, 20), (79, 22), (80, 21)))
   expect player.press("\rq").contains("needs 80 columns")
-  expect player.state.game.opened.is_empty() and player.has_quit()
+  expect player.now().game.opened.is_empty() and player.has_quit()
 }
 
 test "an opened drawer's things are listed with all their features" {
   var player = sit_down()
   lines = player.press("\r").lines().map(line => line.words().list().join(" "))
-  seen = notebook.entries(player.state.game)
+  seen = notebook.entries(player.now().game)
   for index, entry in seen {
     place = if index == 0 { "▶ A1" } else if index == seen.size - 1 { "└" } else { "│" }
     labels = Feature.all.map(feature => "{entry.item.label(feature)}").join(" ")
@@ -130,7 +132,7 @@ test "in the notebook, two values of a feature have the same color only if they'
   var player = sit_down(size: (80, 70))
   for drawer in all_drawers[5..15] { _ = player.pull(drawer) }
   screen = player.screen_after("")
-  seen = notebook.entries(player.state.game)
+  seen = notebook.entries(player.now().game)
   for index, feature in Feature.all {
     colors =
       List.filled_by(seen.size, row => read_cells(screen, 22 + 11 * index, 18 + row, 1).1.color)
@@ -148,7 +150,7 @@ test "each feature has a key that filters the notebook and marks the drawers" {
     each(("m", Feature.material), ("u", :purpose), ("l", :length), ("w", :wear), ("s", :source))
   var player = sit_down()
   _ = player.press("\r{right}\r{down}\r{down}")
-  seen = notebook.entries(player.state.game)
+  seen = notebook.entries(player.now().game)
   for value in 0..5 {
     matches = seen.count(entry => entry.item.value(feature) == value)
     screen = player.press(key)
@@ -157,7 +159,7 @@ test "each feature has a key that filters the notebook and marks the drawers" {
   }
 
   _ = player.press(key.upper_ascii())
-  expect player.state.filter.value(feature) == 3
+  expect player.now().filter.value(feature) == 3
 }
 
 // The text and style of `width` cells, from this column and row, which have to be of one style.
@@ -181,10 +183,10 @@ test "a drawer is green if all its things match, and has yellow marks if only so
   for drawer in all_drawers[8..18] { _ = player.pull(drawer) }
   for _ in 0..5 {
     screen = player.screen_after(key)
-    value = player.state.filter.value(feature)
+    value = player.now().filter.value(feature)
     for drawer in all_drawers {
       (text, style) = read_face(screen, drawer)
-      contents = player.state.game.seen_in(drawer) else {
+      contents = player.now().game.seen_in(drawer) else {
         expect text == "╺━╸" and style.background == :numbered(94)
         continue
       }
@@ -200,15 +202,15 @@ test "a drawer is green if all its things match, and has yellow marks if only so
 test "on an opened drawer, one press filters by what's in it" {
   var player = sit_down()
   screen = player.press("\rmulws")
-  first = notebook.entries(player.state.game)[0].item
-  expect Feature.all.all(feature => player.state.filter.value(feature) == first.value(feature))
+  first = notebook.entries(player.now().game)[0].item
+  expect Feature.all.all(feature => player.now().filter.value(feature) == first.value(feature))
   expect screen.contains("▶ A1  {first.name()}")
 }
 
 test "x clears the filter, and so does opening a drawer" {
   var player = sit_down()
   _ = player.press("mw" + each("x", "\r"))
-  expect not player.state.filter.is_set()
+  expect not player.now().filter.is_set()
 }
 
 test "an eleventh look is refused, and no customer comes until called" {
@@ -241,7 +243,7 @@ test "while a customer waits, one press filters by their request" {
   _ = player.open_shop()
   _ = player.press("mulws")
   expect Feature.all.all(
-    feature => player.state.filter.value(feature) == player.wanted().value(feature)
+    feature => player.now().filter.value(feature) == player.wanted().value(feature)
   )
 }
 
@@ -279,7 +281,7 @@ test "at the end, the labels alone lead to everything in the workshop" {
     base = read_plate(screen, drawer.cabinet, if has_rails { 11 } else { 7 })
     inner = Feature.all.first_where(feature => base == "by {feature.title.lower_ascii()}")
       else panic("the base doesn't name a feature")
-    for item in game.peek(player.state.game, drawer) {
+    for item in game.peek(player.now().game, drawer) {
       expect tops[drawer.cabinet] == "{drawer.name()[..1]} {item.label(outer)}"
       expect read_face(screen, drawer).0 == item.label(inner)
     }
@@ -314,7 +316,7 @@ test "every label fits whole between a cabinet's corners, in any window" {
   size = each((80, 22), (81, 31), (80, 32), (200, 60))
   feature = each(Feature.all)
   var number = 1
-  while game.system_of(sit_down(number).state.game).cabinets_by != feature { number += 1 }
+  while game.system_of(sit_down(number).now().game).cabinets_by != feature { number += 1 }
 
   var player = sit_down(number, size)
   _ = player.open_shop()
@@ -322,7 +324,7 @@ test "every label fits whole between a cabinet's corners, in any window" {
     player.serve_everyone().lines()[1].split_text("┏").list()[1..].map(top => "{top.trim_end()}")
   expect tops.size == 5
   for cabinet, letter in ["A", "B", "C", "D", "E"] {
-    label = game.peek(player.state.game, Drawer { cabinet, row: 0 })[0].label(feature)
+    label = game.peek(player.now().game, Drawer { cabinet, row: 0 })[0].label(feature)
     expect tops[cabinet].char_count() == 12
     expect tops[cabinet].strip_suffix("┓")?.replace("━", "").trim() == "{letter} {label}"
   }
@@ -336,7 +338,7 @@ test "at the end, the filter still lights up an opened drawer" {
   // One press filters by the selected drawer, whose things share two features.
   lighting_keys = ["m", "u", "l", "w", "s"].count(key => {
     screen = player.screen_after("x{key}")
-    read_face(screen, player.state.selected_drawer()).1.background == :numbered(28)
+    read_face(screen, player.now().selected_drawer()).1.background == :numbered(28)
   })
 
   expect lighting_keys == 2
@@ -361,7 +363,7 @@ test "between customers, a shut drawer says why it stays shut, and costs nothing
   expect lines[0] == "Nobody is waiting, so C1 stays shut."
   expect lines[1] == "Press c to call the next customer."
   expect lines[2].starts_with("Found knotted line") and screen.contains("Score 3")
-  expect notebook.entries(player.state.game).all(entry => entry.drawer.name() != "C1")
+  expect notebook.entries(player.now().game).all(entry => entry.drawer.name() != "C1")
 }
 
 test "between customers, the message stays until another drawer is pulled" {
@@ -370,9 +372,9 @@ test "between customers, the message stays until another drawer is pulled" {
     expect story_lines(player.press(keys))[0] == "Nobody is waiting, so C1 stays shut."
   }
 
-  filter = player.state.filter
+  filter = player.now().filter
   expect story_lines(player.press(" "))[0] == "Nobody is waiting, so D2 stays shut."
-  expect filter.is_set() and player.state.filter == filter
+  expect filter.is_set() and player.now().filter == filter
 
   line = story_lines(player.pull_named("A1"))[0]
   expect line.starts_with("Found it!") and line.contains("knotted line")
@@ -425,9 +427,9 @@ test "at the end, the message stays until another drawer is pulled or a new game
     expect story_lines(player.press(keys))[2].starts_with("The day is over, so C1 stays shut.")
   }
 
-  filter = player.state.filter
+  filter = player.now().filter
   expect story_lines(player.press(" "))[2].starts_with("The day is over, so D2 stays shut.")
-  expect filter.is_set() and player.state.filter == filter
+  expect filter.is_set() and player.now().filter == filter
   expect not player.press("nn").contains("stays shut")
 }
 
@@ -438,7 +440,7 @@ test "n starts a new game, but only once this one is over" {
   _ = player.serve_everyone()
   screen = player.press("nn")
   expect screen.contains("10 looks left") and screen.count("╺━╸") == 25
-  expect player.state.workshop_number > 0
+  expect player.now().workshop_number > 0
 }
 
 test "each new game is in another workshop" {
@@ -449,7 +451,7 @@ test "each new game is in another workshop" {
   numbers = List.filled_by(5, _ => {
     player.state = finished
     _ = player.press("nn")
-    player.state.workshop_number
+    player.now().workshop_number
   })
 
   expect Set.of(numbers).size == 5
@@ -477,7 +479,7 @@ test "whatever is pressed, a game can be finished and nothing is cut off" {
   seed = each(0..12)
   keys = [up, down, left, right, "\r", "\r", "c", "m", "u", "l", "W", "S", "x", "?"]
   var player = sit_down(seed, size: (80, 22 + seed)), hand = random.stream(seed, 1)
-  while player.state.game.stage is not :over {
+  while player.now().game.stage is not :over {
     screen = if hand.chance(0.5) {
       player.pull(all_drawers[hand.below(25)])
     } else {
@@ -519,7 +521,7 @@ fn screens_of_day(workshop_number: Int, mistakes: Int) -> List<Text> {
     screens.push(player.pull(drawer))
   }
 
-  while player.state.game.stage is not :over {
+  while player.now().game.stage is not :over {
     screens.push(player.pull(player.right_drawer()))
     screens.push(player.press("c"))
   }
