@@ -15,4 +15,5 @@ limits src/main.stet
 
   // Only the player's keys change a game or a mark.
   only src/history may use src/scene.Scene.act
-  only src/view may use src/app.App.act, src/app.App.take_back, src/app.App.start_again
+  only src/keyboard may use src/app.App.press, src/app.App.start_again
+  only src/view may use src/keyboard.stet

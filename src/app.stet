@@ -1,9 +1,28 @@
-// A game, and where the player is in it. This module knows nothing about the screen.
+// What each key does, and when it asks first. This module knows nothing about the terminal.
 import ./game { Game }
 import ./history { History }
+import ./items { Feature }
 import ./notebook { Filter }
 import ./places { Direction }
-import ./scene { Action, Scene, after_opening }
+import ./scene { Action, Scene, Turn, after_opening }
+
+// The keys that the game tells apart. keyboard.stet says which is which.
+pub type Key =
+  | arrow(Direction)
+  | enter  // or Space
+  | feature(Feature, Turn)
+  | erase
+  | chalk
+  | call
+  | take_back
+  | help
+  | escape
+  | start_again
+  | quit
+  | other
+
+// A way to leave this game, which the caller carries out.
+pub type Exit = quit | start_again
 
 // Something that can't be taken back, and so may be asked about first.
 pub type Question = quit | start_again | open
@@ -17,9 +36,8 @@ pub type LastKey =
 
 pub type App {
   history: History,
-  pub is_reading_letter: Bool = false,
-  // Each key clears this before it does its job.
-  pub last_key: LastKey = :ordinary,
+  pub readonly is_reading_letter: Bool,
+  pub readonly last_key: LastKey = :ordinary,
 }
   claim every method { keeps_workshop(@history.now, old @history.now) }
   claim every method {
@@ -53,54 +71,135 @@ spec fn keeps_early_marks(after: Scene, before: Scene) -> Bool {
 // A number that's short enough to pass to a friend.
 pub fn random_workshop() -> Int { 1 + Random.below(999_999) }
 
-pub fn App.new(workshop_number: Int) -> App {
-  App { history: History.new(Scene.new(workshop_number)) }
+pub fn App.new(workshop_number: Int, is_reading_letter: Bool = false) -> App {
+  App { history: History.new(Scene.new(workshop_number)), is_reading_letter }
 }
 
 pub fn App.now(self) -> read Scene { @history.now }
 
-// Every key comes here first, with the question that it could raise. Returns true if that's asked,
-// in which case the key must do nothing else.
-pub fn App.begin_key(edit self, question: Question?) -> Bool {
-  // A question changes nothing in the game and isn't a step. The next key withdraws it.
-  claim identical(self, App { ..old self, last_key: @last_key })
-  claim if result {
-    question is some(asked) and @last_key == :asked(asked)
-  } else {
-    @last_key is :ordinary
+// Every key comes here. It either asks a question or does its job, and never both.
+pub fn App.press(edit self, key: Key, is_window_too_small: Bool) -> Exit? {
+  spec is_at_cabinets = not is_window_too_small and not (old @is_reading_letter)
+  spec is_over = (old @history.now.game.stage) is :over
+
+  // A question changes nothing in the game, and isn't a step.
+  claim if @last_key is :asked(_) {
+    result is none and identical(self, App { ..old self, last_key: @last_key })
   }
 
-  // Quitting or starting again is held back just when that very question isn't showing.
-  claim if question == :quit { result == (old @last_key != :asked(:quit)) }
-  claim if question == :start_again {
-    result == (@now().game.stage is :over and old @last_key != :asked(:start_again))
-  }
+  // Quitting or starting again is asked about just when that very question isn't showing.
+  // Otherwise it goes ahead.
+  claim (@last_key == :asked(:quit))
+    == (key is :quit and is_at_cabinets and old @last_key != :asked(:quit))
+  claim (result == :quit) == (key is :quit and @last_key is not :asked(_))
+
+  spec may_start_again = key is :start_again and is_at_cabinets and is_over
+  claim (@last_key == :asked(:start_again))
+    == (may_start_again and old @last_key != :asked(:start_again))
+  claim (result == :start_again) == (may_start_again and @last_key is not :asked(_))
 
   // A pull is asked about just when it may be one too many, and would open a shut drawer.
-  claim if question == :open {
-    result
-      == (old @last_key is :came_back
-        and not @now().is_holding_chalk()
-        and after_opening(@now().game, @now().selected_drawer()).opened != @now().game.opened)
+  spec before = old @history.now
+  claim (@last_key == :asked(:open))
+    == (key is :enter
+      and is_at_cabinets
+      and old @last_key is :came_back
+      and before.mode is not :chalking(_)
+      and after_opening(before.game, before.selected_drawer()).opened != before.game.opened)
+
+  // Nothing is asked where it couldn't be read, and nobody spends a look that they can't see.
+  if is_window_too_small {
+    @last_key = :ordinary
+    return if key is :quit { :quit } else { none }
   }
 
-  @last_key = if question is some(raised) and @should_ask(raised) {
-    :asked(raised)
-  } else {
-    :ordinary
+  if @question_for(key) is some(question) {
+    @last_key = :asked(question)
+    return none
   }
 
-  @last_key is :asked(_)
+  @last_key = if @is_reading_letter { @press_in_letter(key) } else { @press_at_cabinets(key) }
+  match key {
+    :quit => :quit
+    :start_again if not @is_reading_letter and @now().game.stage is :over => :start_again
+    else => none
+  }
 }
 
-fn App.should_ask(self, question: Question) -> Bool {
-  @last_key != :asked(question) and match question {
-    :quit => true
-    :start_again => @now().game.stage is :over
-    :open => @last_key is :came_back
-      and not @now().is_holding_chalk()
-      and @now().game.would_open(@now().selected_drawer())
+// The question that this key asks. It's none if the key goes ahead, as it does to answer one.
+fn App.question_for(self, key: Key) -> Question? {
+  if @is_reading_letter { return none }
+  now = @now()
+  question: Question = match key {
+    :quit => :quit
+    :start_again if now.game.stage is :over => :start_again
+    :enter if @last_key is :came_back and would_open_drawer(now) => :open
+    else => return none
   }
+
+  if @last_key == :asked(question) { none } else { question }
+}
+
+// With the chalk in hand, Enter only puts that down.
+fn would_open_drawer(now: Scene) -> Bool {
+  not now.is_holding_chalk() and now.game.would_open(now.selected_drawer())
+}
+
+fn App.press_in_letter(edit self, key: Key) -> LastKey {
+  if key is :enter | :escape | :help { @is_reading_letter = false }
+  if key is :enter { :came_back } else { :ordinary }
+}
+
+fn App.press_at_cabinets(edit self, key: Key) -> LastKey {
+  had_chalk = @now().is_holding_chalk()
+  match key {
+    :arrow(direction) => @history.move(direction)
+    :help => @is_reading_letter = true
+    :take_back => if not @history.take_back() { return :nothing_to_take_back }
+    else => if action_for(key, @now()) is some(action) { @history.act(action) }
+  }
+
+  has_put_chalk_down = had_chalk and not @now().is_holding_chalk()
+  if has_put_chalk_down and key is :enter | :take_back { :came_back } else { :ordinary }
+}
+
+fn action_for(key: Key, now: Scene) -> Action? {
+  if now.is_holding_chalk() {
+    match key {
+      :enter | :chalk => :put_down_chalk
+      :feature(feature, turn) => :write_mark(feature, turn)
+      :erase => :rub_out_mark
+      :call => :move_on
+      else => none
+    }
+  } else {
+    match key {
+      :enter => :pull
+      :chalk if now.game.stage is :over => :swap_labels
+      :chalk => :take_up_chalk
+      :feature(feature, turn) => :turn_filter(feature, turn)
+      :erase => :clear_filter
+      :call => :move_on
+      else => none
+    }
+  }
+}
+
+// Withdrawing a question changes nothing else: the next key does to the game and the letter just
+// what it would have done with no question showing.
+pub proof fn a_question_leaves_no_trace(asked: App, key: Key, is_window_too_small: Bool) {
+  require asked.last_key is :asked(_)
+
+  spec withdrawn = after_pressing(asked, key, is_window_too_small)
+  spec unasked = after_pressing(App { ..asked, last_key: :ordinary }, key, is_window_too_small)
+  claim identical(withdrawn, App { ..unasked, last_key: withdrawn.last_key })
+}
+
+// A claim can't call a method that edits, so the claim above calls this.
+fn after_pressing(state: App, key: Key, is_window_too_small: Bool) -> App {
+  var after = copy state
+  _ = after.press(key, is_window_too_small)
+  after
 }
 
 // Starts a new game, if this one is over.
@@ -119,9 +218,3 @@ pub fn App.start_again(edit self, workshop_number: Int) {
 
   if @now().game.stage is :over { self = App.new(workshop_number) }
 }
-
-pub fn App.move(edit self, direction: Direction) { @history.move(direction) }
-
-pub fn App.act(edit self, action: Action) { @history.act(action) }
-
-pub fn App.take_back(edit self) -> Bool { @history.take_back() }

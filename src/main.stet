@@ -37,8 +37,7 @@ fn run_on_screen(edit app: App) -> ui.Ending {
 
 fn main() -> u8 {
   options = cli.read<Options>("drawers") catch e { return cli.report(e) }
-  var app = App.new(options.workshop else random_workshop())
-  app.is_reading_letter = true
+  var app = App.new(options.workshop else random_workshop(), is_reading_letter: true)
   ending = run_on_screen(edit app) catch e {
     return io.report(1, "drawers: can't use the terminal: {e}")
   }

@@ -69,11 +69,7 @@ test "a key withdraws a question even in too small a window, and resizing doesn'
 }
 
 // As the program starts.
-fn on_opening_letter() -> Player {
-  var player = in_workshop_7()
-  player.state.is_reading_letter = true
-  player
-}
+fn on_opening_letter() -> Player { resume(App.new(7, is_reading_letter: true)) }
 
 test "a second Enter on the opening letter asks before it spends a look" {
   var player = on_opening_letter()

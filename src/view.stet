@@ -1,13 +1,13 @@
-// How the screen is laid out, and what each key does.
+// How the screen is laid out.
 import extra/term_ui as ui
 import extra/tui { Style }
-import ./app { App, LastKey, Question, random_workshop }
+import ./app { App, LastKey }
 import ./cabinets_view
 import ./game { Game, customer_count }
-import ./items { Feature }
+import ./keyboard
 import ./letter
 import ./notebook_view
-import ./scene { Scene, Turn }
+import ./scene { Scene }
 import ./story { Mood }
 
 const min_columns = 80
@@ -16,21 +16,11 @@ const rows_for_rails = 32
 
 const muted = Style { dim: true }
 
-// This runs again after every key, so the state only changes inside a handler.
+// This runs again after every key. Only the keyboard changes the state, and the rest draws it.
 pub fn show(edit state: App) {
-  if ui.is_pressed(:char('q')) { ui.quit() }
   ui.with_size((columns, rows) => {
     is_too_small = columns < min_columns or rows < min_rows
-
-    // This sees each key before any other handler, and keeps from them one that asks a question.
-    // Nothing is asked where it couldn't be read.
-    ui.intercept_keys(event => {
-      state.begin_key(
-        if is_too_small or state.is_reading_letter { none } else { question_of(event) }
-      )
-    })
-
-    // The other keys are ignored, so that nobody spends a look that they can't see.
+    keyboard.listen(edit state, is_too_small)
     if is_too_small {
       return ui.text(
         "The workshop needs {min_columns} columns and {min_rows} rows. Press q to quit."
@@ -40,7 +30,7 @@ pub fn show(edit state: App) {
     ui.row(height: :fill, () => {
       ui.spacer()
       ui.column(width: :fixed(min_columns), padding: (1, 0), () => {
-        if state.is_reading_letter { read_letter(edit state) } else { play(edit state, rows) }
+        if state.is_reading_letter { letter.show() } else { show_workshop(state, rows) }
       })
 
       ui.spacer()
@@ -48,35 +38,16 @@ pub fn show(edit state: App) {
   })
 }
 
-table question_of(event: tui.Event) -> Question? {
-  :key(:char('q'), :plain) => :quit
-  :key(:char('n'), :plain) => :start_again
-  :key(:enter, :plain)     => :open
-  :key(:char(' '), :plain) => :open
-  else                     => none
-}
-
-fn read_letter(edit state: App) {
-  if ui.is_pressed(:escape) or ui.is_pressed(:char('?')) { state.is_reading_letter = false }
-  if is_enter_or_space_pressed() {
-    state.is_reading_letter = false
-    state.last_key = :came_back
-  }
-
-  letter.show()
-}
-
-fn play(edit state: App, rows: Size) {
-  handle_keys(edit state)
+fn show_workshop(state: App, rows: Size) {
   scene = state.now()
-  header(scene)
+  show_header(scene)
   cabinets_view.show(scene, has_rails: rows >= rows_for_rails)
-  narration(scene, state.last_key)
+  show_narration(scene, state.last_key)
   notebook_view.show(scene)
-  if scene.is_holding_chalk() { chalk_keys() } else { usual_keys(scene) }
+  if scene.is_holding_chalk() { show_chalk_keys() } else { show_usual_keys(scene) }
 }
 
-fn usual_keys(scene: Scene) {
+fn show_usual_keys(scene: Scene) {
   keys = if scene.game.stage is not :over {
     "mulws filter  x clear  k chalk  c call"
   } else if scene.is_reviewing_chalk() {
@@ -90,7 +61,7 @@ fn usual_keys(scene: Scene) {
   ui.label("←↑↓→ move  Enter open  {keys}  ? help  q quit", style: muted)
 }
 
-fn chalk_keys() {
+fn show_chalk_keys() {
   ui.row(gap: 2, () => {
     ui.label(" Chalk in hand ", style: Style { bold: true, reverse: true })
     ui.label("mulws write or step on  MULWS step back  x rub out  z undo")
@@ -99,70 +70,7 @@ fn chalk_keys() {
   ui.label("←↑↓→ move, up to the tops  k, Enter or Space put down  c call  ? help  q quit")
 }
 
-fn handle_keys(edit state: App) {
-  if ui.is_pressed(:left) { state.move(:left) }
-  if ui.is_pressed(:right) { state.move(:right) }
-  if ui.is_pressed(:up) { state.move(:up) }
-  if ui.is_pressed(:down) { state.move(:down) }
-  if ui.is_pressed(:char('c')) { state.act(:move_on) }
-  if ui.is_pressed(:char('n')) { state.start_again(random_workshop()) }
-  if ui.is_pressed(:char('z')) { take_back(edit state) }
-  if ui.is_pressed(:char('?')) { state.is_reading_letter = true }
-  if state.now().is_holding_chalk() {
-    handle_chalk_keys(edit state)
-  } else {
-    handle_usual_keys(edit state)
-  }
-}
-
-fn take_back(edit state: App) {
-  had_chalk = state.now().is_holding_chalk()
-  if not state.take_back() {
-    state.last_key = :nothing_to_take_back
-  } else if had_chalk and not state.now().is_holding_chalk() {
-    state.last_key = :came_back
-  }
-}
-
-fn handle_usual_keys(edit state: App) {
-  if is_enter_or_space_pressed() { state.act(:pull) }
-  if ui.is_pressed(:char('k')) {
-    if state.now().game.stage is :over {
-      state.act(:swap_labels)
-    } else {
-      state.act(:take_up_chalk)
-    }
-  }
-
-  if ui.is_pressed(:char('x')) { state.act(:clear_filter) }
-  if pressed_feature() is some((feature, step)) { state.act(:turn_filter(feature, step)) }
-}
-
-fn handle_chalk_keys(edit state: App) {
-  if ui.is_pressed(:char('k')) { state.act(:put_down_chalk) }
-  if is_enter_or_space_pressed() {
-    state.act(:put_down_chalk)
-    state.last_key = :came_back
-  }
-
-  if ui.is_pressed(:char('x')) { state.act(:rub_out_mark) }
-  if pressed_feature() is some((feature, step)) { state.act(:write_mark(feature, step)) }
-}
-
-fn is_enter_or_space_pressed() -> Bool { ui.is_pressed(:enter) or ui.is_pressed(:char(' ')) }
-
-// The feature whose initial was pressed, and a step through its values, which Shift turns backward.
-fn pressed_feature() -> (Feature, Turn)? {
-  for feature in Feature.all {
-    initial = Char(feature.title[0])
-    if ui.is_pressed(:char(initial.lower_ascii())) { return (feature, 1) }
-    if ui.is_pressed(:char(initial)) { return (feature, -1) }
-  }
-
-  none
-}
-
-fn header(scene: Scene) {
+fn show_header(scene: Scene) {
   ui.row(gap: 1, () => {
     ui.label("The Old Carpenter's Drawers", style: Style { bold: true })
     ui.label("No. {scene.workshop_number}", style: muted, width: :fill)
@@ -182,7 +90,7 @@ table mood_style(mood: Mood) -> Style {
 }
 
 // The request lines up with the notebook's columns, to be compared with what's below it.
-fn narration(scene: Scene, last_key: LastKey) {
+fn show_narration(scene: Scene, last_key: LastKey) {
   tally = scene.chalk_tally()
   ui.column(height: :fixed(if tally is none { 3 } else { 4 }), () => {
     for line in story.narration(scene, last_key) {

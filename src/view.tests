@@ -1,7 +1,7 @@
 // A Session runs the view with no terminal.
 import random
 import ./filing { Drawer, all_drawers }
-import ./items { Item }
+import ./items { Feature, Item }
 import ./notebook
 
 pub const up = "\x1b[A"
