@@ -1,63 +1,10 @@
 // The chalk, as it's used from the keyboard. Most of these are in workshop 7, in the smallest
 // window.
-import extra/tui { Frame }
 import ./filing { all_drawers }
 import ./items { Feature }
-import ./view {
-  Player, down, left, read_cells, read_face, read_tops, right, sit_down, story_lines, up,
-}
-
-pub fn in_workshop_7() -> Player { sit_down(7, size: (80, 22)) }
-
-// The cabinet and row of a drawer such as "C1", or of a top such as "C", whose row is -1.
-fn position(name: Str) -> (Int, Int) {
-  (Int(name[0]) - Int('A'), if name.size == 1 { -1 } else { Int(name[1]) - Int('1') })
-}
-
-// What's on the front of a drawer or a top, without color.
-pub fn front(screen: Frame, name: Str) -> Text {
-  (cabinet, row) = position(name)
-  chars = screen.text().lines()[2 + row].char_list()[5 + 15 * cabinet..16 + 15 * cabinet]
-  chars.map(char => "{char}").join("").trim()
-}
-
-// The drawers and tops that bear a flag, without color.
-pub fn flagged(screen: Frame) -> List<Text> {
-  var names = List<Text>()
-  for cabinet in ["A", "B", "C", "D", "E"] {
-    for row in ["", "1", "2", "3", "4", "5"] {
-      (across, down_to) = position(cabinet + row)
-      line = screen.text().lines()[2 + down_to].char_list()
-      if line[4 + 15 * across..17 + 15 * across].has('✗') { names.push(cabinet + row) }
-    }
-  }
-
-  names
-}
-
-pub fn walk_to(edit player: Player, name: Str) {
-  (cabinet, row) = position(name)
-  _ = player.press(player.way_to(cabinet, row))
-}
-
-// With the chalk in hand, presses a feature's key on the place until it has this label.
-fn write(edit player: Player, name: Str, label: Str) {
-  feature = Feature.all.first_where(each => each.labels.has(label)) else panic("no such label")
-  walk_to(edit player, name)
-  for _ in 0..5 {
-    _ = player.press(feature.title[..1].lower_ascii())
-    if player.now().chalk.mark(player.now().selected())?.label() == label { return }
-  }
-
-  panic("the key never came to {label}")
-}
-
-// Takes up the chalk, writes each label on its place, and puts it down.
-fn chalk_up(edit player: Player, marks: [(Str, Str)]) -> Frame {
-  _ = player.press("k")
-  for (name, label) in marks { write(edit player, name, label) }
-  player.screen_after("k")
-}
+import ./testing/player { Player, chalk_up, down, left, right, up, walk_to, write }
+import ./testing/screen { flagged, front, read_face, read_tops, story_lines }
+import ./testing/setups { after_ten_looks, at_end_with_mixed_marks, in_workshop_7 }
 
 test "a mark is written, stepped, replaced and rubbed out, on a drawer that stays shut" {
   var player = in_workshop_7()
@@ -169,13 +116,6 @@ test "no mark is cut short, whether it's on a top or a drawer, selected or flagg
   }
 }
 
-// The first two cabinets have been opened, and nobody has been called.
-pub fn after_ten_looks() -> Player {
-  var player = in_workshop_7()
-  for drawer in all_drawers[..10] { _ = player.pull(drawer) }
-  player
-}
-
 // Returns the last screen.
 fn serve_everyone(edit player: Player) -> Text {
   player.serve("E4 D4 E1 C2 E3 D3")
@@ -203,20 +143,6 @@ test "his whole system, chalked before the first customer, is 30 of 30" {
   expect lines[0].starts_with("You scored 18 out of 18") and lines[1].starts_with("He sends word")
   expect lines[2] == "Your chalk: 30 of 30 right, and 30 before the first customer."
   expect lines[3] == "Press n for a new workshop, or q to quit."
-}
-
-// Five marks were written before the first customer, and three places changed while he waited.
-pub fn at_end_with_mixed_marks() -> Player {
-  var player = after_ten_looks()
-  early = [("A", "steel"), ("A1", "steel"), ("C1", "gift"), ("C2", "found"), ("E5", "new")]
-  expect flagged(chalk_up(edit player, early)).is_empty()
-  expect player.press("ck").contains("The doctor comes in.")
-  write(edit player, "E", "leather")
-  write(edit player, "E4", "measuring")
-  walk_to(edit player, "C1")
-  _ = player.press("xk")
-  _ = serve_everyone(edit player)
-  player
 }
 
 test "the marks are counted as they stood at closing, and at the first call" {

@@ -2,7 +2,7 @@
 import random
 import ./filing { Drawer }
 import ./game { Game }
-import ./view { sit_down }
+import ./testing/player { sit_down }
 
 // The words on the screen, without the frame's sides or the line breaks.
 fn letter_as_read() -> Text {

@@ -6,7 +6,8 @@ import extra/tui { Frame }
 import ./filing { Drawer, all_drawers }
 import ./game
 import ./items { Feature, Item, Value }
-import ./view { Player, down, left, read_cells, read_face, right, sit_down, up }
+import ./testing/player { Player, down, left, right, sit_down, up }
+import ./testing/screen { read_cells, read_face }
 
 type Phase = looking | waiting(Item) | served(Item) | closed
 

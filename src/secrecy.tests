@@ -4,7 +4,8 @@ import random { Rng }
 import extra/tui { Frame, Run }
 import ./app
 import ./filing { all_drawers }
-import ./view { Player, down, left, moments_of_day, resume, right, sit_down, up }
+import ./testing/player { Player, down, left, resume, right, sit_down, up }
+import ./testing/setups { moments_of_day }
 
 // The number also picks the first of the 11 customers, so a twin's differs by a multiple of 11.
 const number_gap = 1100

@@ -1,9 +1,9 @@
 // One stray key doesn't cost the player the game. The examples are in workshop 7, in the smallest
 // window.
 import ./app { App }
-import ./chalking { after_ten_looks, front, in_workshop_7, walk_to }
-import ./taking_back { filter_of }
-import ./view { Player, down, left, moments_of_day, resume, right, story_lines, up }
+import ./testing/player { Player, down, left, resume, right, up, walk_to }
+import ./testing/screen { filter_of, front, story_lines }
+import ./testing/setups { after_ten_looks, in_workshop_7, moments_of_day, on_opening_letter }
 
 const quit_question = "Press q again to quit."
 const new_game_question = "Press n again for a new workshop."
@@ -67,9 +67,6 @@ test "a key withdraws a question even in too small a window, and resizing doesn'
   _ = player.press("q")
   expect player.has_quit() == (key == "")
 }
-
-// As the program starts.
-fn on_opening_letter() -> Player { resume(App.new(7, is_reading_letter: true)) }
 
 test "a second Enter on the opening letter asks before it spends a look" {
   var player = on_opening_letter()

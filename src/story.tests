@@ -1,7 +1,8 @@
 // What the game says about the player's keys and mistakes is true. The examples are in workshop 7.
 import ./app { App }
-import ./chalking { after_ten_looks, in_workshop_7 }
-import ./view { Player, moments_of_day, resume, right, story_lines }
+import ./testing/player { Player, resume, right }
+import ./testing/screen { story_lines }
+import ./testing/setups { after_ten_looks, in_workshop_7, moments_of_day }
 
 test "with the chalk in hand and looks left, the advice is about writing" {
   writing = "Write a guess with m, u, l, w or s, or press k to put the chalk down."

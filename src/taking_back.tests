@@ -1,26 +1,12 @@
 // Taking back a step with z. These are in workshop 7, in the smallest window.
-import extra/tui { Frame }
-import ./chalking {
-  after_ten_looks, at_end_with_mixed_marks, flagged, front, in_workshop_7, walk_to,
-}
 import ./filing { all_drawers }
-import ./view { Player, down, left, read_face, right, story_lines, up }
+import ./testing/player { down, left, right, up, walk_to }
+import ./testing/screen { filter_of, flagged, front, has_chalk, lit, read_face, story_lines }
+import ./testing/setups {
+  after_ten_looks, at_end_with_mixed_marks, between_customers, in_workshop_7,
+}
 
 const nothing = "Nothing to take back."
-
-// The values in the filter's row, such as "steel any any any bought".
-pub fn filter_of(screen: Frame) -> Text {
-  row = screen.text().lines().first_where(line => line.contains("Filter:")) else panic("no filter")
-  row.words().list()[1..].join(" ")
-}
-
-fn lit(screen: Frame) -> List<Text> {
-  all_drawers
-    .filter(drawer => read_face(screen, drawer).1.background == :numbered(28))
-    .map(drawer => drawer.name())
-}
-
-fn has_chalk(screen: Frame) -> Bool { screen.text().contains("Chalk in hand") }
 
 test "marks are taken back one key at a time" {
   var player = in_workshop_7()
@@ -228,14 +214,6 @@ test "a new game starts with nothing to take back" {
   var player = at_end_with_mixed_marks()
   screen = player.press(each("", "km") + "nnz")
   expect screen.contains(nothing) and screen.contains("10 looks left")
-}
-
-// The doctor has been given the knotted line, and the next customer hasn't been called.
-fn between_customers() -> Player {
-  var player = in_workshop_7()
-  _ = player.open_shop()
-  _ = player.pull_named("E4")
-  player
 }
 
 test "reopening a drawer is taken back, with the filter that it cleared and the message" {

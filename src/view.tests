@@ -1,92 +1,9 @@
-// A Session runs the view with no terminal.
 import random
 import ./filing { Drawer, all_drawers }
 import ./items { Feature, Item }
 import ./notebook
-
-pub const up = "\x1b[A"
-pub const down = "\x1b[B"
-pub const right = "\x1b[C"
-pub const left = "\x1b[D"
-
-pub type Player { pub state: App, session: ui.Session }
-
-pub fn sit_down(workshop_number: Int = 1, size: (Int, Int) = (80, 24)) -> Player {
-  Player { state: App.new(workshop_number), session: ui.Session.new(size) }
-}
-
-pub fn Player.now(self) -> read Scene { @state.now() }
-
-// Returns the screen, with its colors, after these keys are typed.
-pub fn Player.screen_after(edit self, keys: Str) -> tui.Frame {
-  @session.send_keys(keys)
-  @session.render((edit provider) => with ui.View = edit provider { show(edit @state) })
-}
-
-// Returns the text on the screen after these keys are typed.
-pub fn Player.press(edit self, keys: Str) -> Text { @screen_after(keys).text() }
-
-pub fn Player.has_quit(self) -> Bool { @session.has_quit() }
-
-pub fn Player.resize(edit self, size: (Int, Int)) {
-  @session.resize(size)
-  _ = @press("")
-}
-
-// The arrows that lead to a drawer, or with a row of -1 to a top.
-pub fn Player.way_to(self, cabinet: Int, row: Int) -> Text {
-  across = cabinet - @now().selected_drawer().cabinet
-  along = row - if @now().selected() is :drawer(drawer) { drawer.row } else { -1 }
-  sideways = if across < 0 { left.repeat(-across) } else { right.repeat(across) }
-  upright = if along < 0 { up.repeat(-along) } else { down.repeat(along) }
-  sideways + upright
-}
-
-// Walks to a drawer with the arrows, and pulls it.
-pub fn Player.pull(edit self, drawer: Drawer) -> Text {
-  @press("{@way_to(drawer.cabinet, drawer.row)}\r")
-}
-
-// Opens the first two cabinets, and calls a customer.
-pub fn Player.open_shop(edit self) -> Text {
-  for drawer in all_drawers[..10] { _ = @pull(drawer) }
-  @press("c")
-}
-
-fn Player.wanted(self) -> Item {
-  :searching(item) = @now().game.stage else panic("nobody is waiting")
-  item
-}
-
-pub fn Player.right_drawer(self) -> Drawer { game.right_drawer_in(@now().game) }
-
-// A player who carries on from this moment, in the smallest window.
-pub fn resume(moment: App) -> Player { Player { state: moment, session: ui.Session.new((80, 22)) } }
-
-// The moments of a day that's played at random. At every stage it has some with a filter, with the
-// chalk and in the letter, and some that z has brought back.
-pub fn moments_of_day(seed: Int) -> List<App> {
-  var player = resume(App.new(seed)), hand = random.stream(seed, 1), moments = List<App>()
-  keys = [up, down, left, right, "m", "W", "x", "z", "z", "k", "k", "k", "?"]
-  loop {
-    for _ in 0..if player.now().game.stage is :over { 8 } else { 3 } {
-      moments.push(player.state)
-      _ = player.press(keys[hand.below(keys.size)])
-    }
-
-    moments.push(player.state)
-    if player.state.is_reading_letter { _ = player.press("?") }
-    if player.now().is_holding_chalk() { _ = player.press("k") }
-    played = player.now().game
-    shut = all_drawers.filter(drawer => not played.opened.has(drawer))
-    _ = match played.stage {
-      :over => return moments
-      _ if played.can_move_on() => player.press("c")
-      :searching(_) if hand.chance(0.7) => player.pull(player.right_drawer())
-      else => player.pull(shut[hand.below(shut.size)])
-    }
-  }
-}
+import ./testing/player { Player, down, left, right, sit_down, up }
+import ./testing/screen { read_cells, read_face, read_plate, read_tops, story_lines }
 
 test "a game begins with 25 shut drawers" {
   var player = sit_down()
@@ -162,20 +79,6 @@ test "each feature has a key that filters the notebook and marks the drawers" {
   expect player.now().filter.value(feature) == 3
 }
 
-// The text and style of `width` cells, from this column and row, which have to be of one style.
-pub fn read_cells(screen: tui.Frame, column: Int, row: Int, width: Int) -> (Text, Style) {
-  cells = screen.runs()[row].flat_map(run => run.text.char_list().map(char => (char, run.style)))
-  chosen = cells[column..column + width]
-  expect chosen.all(cell => cell.1 == chosen[0].1)
-  (chosen.map(cell => "{cell.0}").join("").trim(), chosen[0].1)
-}
-
-// The front of a drawer, in a window of 80 columns. One of 32 rows or more has rails.
-pub fn read_face(screen: tui.Frame, drawer: Drawer) -> (Text, Style) {
-  spacing = if screen.rows >= 32 { 2 } else { 1 }
-  read_cells(screen, 5 + 15 * drawer.cabinet, 2 + spacing * drawer.row, 11)
-}
-
 test "a drawer is green if all its things match, and has yellow marks if only some do" {
   (key, feature) =
     each(("m", Feature.material), ("u", :purpose), ("l", :length), ("w", :wear), ("s", :source))
@@ -247,25 +150,6 @@ test "while a customer waits, one press filters by their request" {
   )
 }
 
-// Serves everyone on the first try, and closes up.
-pub fn Player.serve_everyone(edit self) -> Text {
-  for _ in 0..6 {
-    _ = @pull(@right_drawer())
-    _ = @press("c")
-  }
-
-  @press("")
-}
-
-// The words that are written on a cabinet's top or base.
-fn read_plate(screen: tui.Frame, cabinet: Int, row: Int) -> Text {
-  read_cells(screen, 5 + 15 * cabinet, row, 11).0.replace("━", "").trim()
-}
-
-pub fn read_tops(screen: tui.Frame) -> List<Text> {
-  List.filled_by(5, cabinet => read_plate(screen, cabinet, 1))
-}
-
 test "at the end, the labels alone lead to everything in the workshop" {
   has_rails = each(false, true)
   var player = sit_down(each(1..=6), size: (80, if has_rails { 32 } else { 24 }))
@@ -285,19 +169,6 @@ test "at the end, the labels alone lead to everything in the workshop" {
       expect tops[drawer.cabinet] == "{drawer.name()[..1]} {item.label(outer)}"
       expect read_face(screen, drawer).0 == item.label(inner)
     }
-  }
-}
-
-// Walks to the drawer with this name, such as "C1", and pulls it.
-pub fn Player.pull_named(edit self, name: Str) -> Text {
-  @pull(all_drawers.first_where(drawer => drawer.name() == name) else panic("no such drawer"))
-}
-
-// Opens each of these drawers in turn, and presses c after each.
-pub fn Player.serve(edit self, names: Str) {
-  for name in names.words() {
-    _ = @pull_named(name)
-    _ = @press("c")
   }
 }
 
@@ -343,9 +214,6 @@ test "at the end, the filter still lights up an opened drawer" {
 
   expect lighting_keys == 2
 }
-
-// The three lines under the cabinets, in a window without rails.
-pub fn story_lines(screen: Str) -> List<Text> { screen.lines()[8..11].map(line => "{line.trim()}") }
 
 // In workshop 7, the first customer has been given the knotted line, and then C1 has been pulled.
 fn refused_between_customers() -> Player {
