@@ -1,14 +1,8 @@
+// In workshop 7, cabinet A is steel, and from the top down its drawers are gift, found, homemade,
+// inherited and bought.
 const a1 = Drawer { cabinet: 0, row: 0 }
 const a3 = Drawer { cabinet: 0, row: 2 }
 const a5 = Drawer { cabinet: 0, row: 4 }
-
-// In workshop 7, cabinet A is steel, and from the top down its drawers are gift, found, homemade,
-// inherited and bought.
-fn after_opening(drawers: [Drawer]) -> Game {
-  var played = Game.new(7)
-  for drawer in drawers { _ = played.open(drawer) }
-  played
-}
 
 // What the place reads after this is written.
 fn Chalk.written(edit self, played: Game, place: Place, feature: Feature, step: i8) -> Text {
@@ -17,7 +11,7 @@ fn Chalk.written(edit self, played: Game, place: Place, feature: Feature, step: 
 }
 
 test "where nothing has been seen, a mark begins with its feature's first value" {
-  played = after_opening([a1])
+  played = game.after_looks(7, [a1])
   place = each(Place.drawer(a3), :top(1))
   step: i8 = each(1, -1)
   var chalk = Chalk.new()
@@ -26,7 +20,7 @@ test "where nothing has been seen, a mark begins with its feature's first value"
 }
 
 test "a mark begins with the first thing in the drawer, or in the topmost one that's opened" {
-  played = after_opening([a5, a3])
+  played = game.after_looks(7, [a5, a3])
   (place, drawer) = each((Place.drawer(a5), a5), (Place.top(0), a3))
   step: i8 = each(1, -1)
   var chalk = Chalk.new()
@@ -37,7 +31,7 @@ test "a mark begins with the first thing in the drawer, or in the topmost one th
 }
 
 test "writing the same feature again steps through its values, and wraps around" {
-  played = after_opening([a1])
+  played = game.after_looks(7, [a1])
   var chalk = Chalk.new()
   expect List.filled_by(6, _ => chalk.written(played, :drawer(a1), :source, 1))
     == ["gift", "homemade", "inherited", "bought", "found", "gift"]
@@ -46,7 +40,7 @@ test "writing the same feature again steps through its values, and wraps around"
 }
 
 test "rubbing out takes just the one mark, and the next begins afresh" {
-  played = after_opening([a1])
+  played = game.after_looks(7, [a1])
   var chalk = Chalk.new()
   for place in [Place.top(0), :drawer(a1), :drawer(a1)] { chalk.write(played, place, :source, 1) }
   chalk.rub_out(:drawer(a1))

@@ -2,9 +2,9 @@
 // window.
 import ./filing { all_drawers }
 import ./items { Feature }
-import ./testing/player { Player, chalk_up, down, left, right, up, walk_to, write }
+import ./testing/player { down, left, right, up }
 import ./testing/screen { flagged, front, read_face, read_tops, story_lines }
-import ./testing/setups { after_ten_looks, at_end_with_mixed_marks, in_workshop_7 }
+import ./testing/setups { after_ten_looks, at_end_with_mixed_marks, in_workshop_7, six_finds }
 
 test "a mark is written, stepped, replaced and rubbed out, on a drawer that stays shut" {
   var player = in_workshop_7()
@@ -77,7 +77,7 @@ test "a top is flagged by anything that's been seen in its cabinet" {
 
 test "opening a drawer flags its mark, which gives way to the filter" {
   var player = in_workshop_7(), unmarked = in_workshop_7()
-  expect flagged(chalk_up(edit player, [("C1", "bone"), ("C2", "gift")])).is_empty()
+  expect flagged(player.chalk_up([("C1", "bone"), ("C2", "gift")])).is_empty()
   expect player.pull_named("C1").contains("9 looks left")
   opened = player.screen_after("")
   expect front(opened, "C1") == "▪  bone   ✗" and flagged(opened) == ["C1"]
@@ -95,7 +95,7 @@ test "opening a drawer flags its mark, which gives way to the filter" {
 test "the longest marks show in full beside their flags" {
   var player = in_workshop_7()
   _ = player.pull_named("B1")
-  screen = chalk_up(edit player, [("B1", "fastening"), ("B", "fastening"), ("C1", "measuring")])
+  screen = player.chalk_up([("B1", "fastening"), ("B", "fastening"), ("C1", "measuring")])
   expect front(screen, "B") == "B fastening" and front(screen, "B1") == "▪fastening✗"
   expect front(screen, "C1") == "╺measuring╸" and flagged(screen) == ["B", "B1"]
 }
@@ -107,19 +107,13 @@ test "no mark is cut short, whether it's on a top or a drawer, selected or flagg
   _ = player.press("k")
   for label in feature.labels {
     for name in ["E", "E1", "E2"] {
-      write(edit player, name, label)
+      player.write(name, label)
       for keys in ["", left] {
         words = front(player.screen_after(keys), name)
         expect words.contains(if name == "E" { "E {label}" } else { "{label}" })
       }
     }
   }
-}
-
-// Returns the last screen.
-fn serve_everyone(edit player: Player) -> Text {
-  player.serve("E4 D4 E1 C2 E3 D3")
-  player.press("")
 }
 
 test "his whole system, chalked before the first customer, is 30 of 30" {
@@ -134,12 +128,13 @@ test "his whole system, chalked before the first customer, is 30 of 30" {
     ("D", "bone", lengths),
     ("E", "leather", uses),
   ] {
-    _ = chalk_up(edit player, [(cabinet, top)])
-    for row, label in labels { _ = chalk_up(edit player, [("{cabinet}{row + 1}", label)]) }
+    _ = player.chalk_up([(cabinet, top)])
+    for row, label in labels { _ = player.chalk_up([("{cabinet}{row + 1}", label)]) }
   }
 
   _ = player.press("c")
-  lines = serve_everyone(edit player).lines()[8..12].map(line => "{line.trim()}")
+  player.serve(six_finds)
+  lines = player.press("").lines()[8..12].map(line => "{line.trim()}")
   expect lines[0].starts_with("You scored 18 out of 18") and lines[1].starts_with("He sends word")
   expect lines[2] == "Your chalk: 30 of 30 right, and 30 before the first customer."
   expect lines[3] == "Press n for a new workshop, or q to quit."
@@ -153,27 +148,27 @@ test "the marks are counted as they stood at closing, and at the first call" {
 test "a call that comes too soon doesn't count as the first, and nor does a later one" {
   var player = in_workshop_7()
   _ = player.press("c")
-  _ = chalk_up(edit player, [("A", "steel")])
+  _ = player.chalk_up([("A", "steel")])
   _ = player.open_shop()
-  _ = chalk_up(edit player, [("B", "wood")])
+  _ = player.chalk_up([("B", "wood")])
   player.serve("E4 D4 E1 C2 E3")
   _ = player.pull_named("D3")
   _ = player.press("k")
-  write(edit player, "C", "brass")
+  player.write("C", "brass")
   expect player.press("c").contains("Your chalk: 3 of 30 right, and 1 before the first customer.")
 }
 
 test "a mark that was rubbed out is enough to have the chalk judged" {
   var player = after_ten_looks()
   _ = player.press(each("kmxc", "ckmxk"))
-  expect serve_everyone(edit player)
-    .contains("Your chalk: 0 of 30 right, and 0 before the first customer.")
+  player.serve(six_finds)
+  expect player.press("").contains("Your chalk: 0 of 30 right, and 0 before the first customer.")
 }
 
 test "if no mark was written, the end says nothing of chalk, and k does nothing there" {
   var player = after_ten_looks()
   _ = player.press(each("kk", "kxk") + "c")
-  _ = serve_everyone(edit player)
+  player.serve(six_finds)
   before = player.screen_after("m")
   expect not before.text().contains("Your chalk") and not before.text().contains("k chalk")
   expect player.screen_after("k").runs() == before.runs()
@@ -199,7 +194,7 @@ test "while the marks show, the other keys work as usual and change none" {
   marks = copy player.now().chalk.marks
   expect player.pull_named("E5").contains("The day is over, so E5 stays shut.")
 
-  walk_to(edit player, "A1")
+  player.walk_to("A1")
   filtered = player.screen_after("{up}m")
   expect front(filtered, "A1") == "● ● ● ● ●" and flagged(filtered) == ["E5"]
 

@@ -15,12 +15,6 @@ fn expect_even<T: Key + Copy>(outcomes: [T], choices: Int) {
   }
 }
 
-fn after_looks(seed: Int) -> Game {
-  var played = Game.new(seed)
-  for drawer in all_drawers[5..15] { _ = played.open(drawer) }
-  played
-}
-
 // Calls a customer and serves them. Returns how many shut drawers came before the right one.
 fn serve_next(edit played: Game) -> Int {
   played.move_on()
@@ -31,7 +25,7 @@ fn serve_next(edit played: Game) -> Int {
 }
 
 test "whatever the player has seen, the next request is as likely in one shut drawer as another" {
-  var played = after_looks(each(1, 2))
+  var played = game.after_looks(each(1, 2), all_drawers[5..15])
   for served in 0..6 {
     positions = List.filled_by(1500, seed => {
       var retold = game.with_other_luck(played, seed)
@@ -45,7 +39,7 @@ test "whatever the player has seen, the next request is as likely in one shut dr
 
 test "where one request was says nothing about where the next will be" {
   days = List.filled_by(3000, seed => {
-    var played = after_looks(seed)
+    var played = game.after_looks(seed, all_drawers[5..15])
     List.filled_by(6, _ => serve_next(edit played))
   })
 

@@ -1,26 +1,41 @@
 import ./filing { all_drawers }
 
-// A game in which the first two cabinets have been opened, and the first customer is waiting.
-fn at_first_customer(seed: Int) -> Game {
+// The tests of other modules use these too.
+pub fn after_looks(seed: Int, drawers: [Drawer]) -> Game {
   var game = Game.new(seed)
-  for drawer in all_drawers[..10] { _ = game.open(drawer) }
-  game.move_on()
+  for drawer in drawers { _ = game.open(drawer) }
   game
 }
 
-fn Game.wanted(self) -> Item {
-  :searching(item) = @stage else panic("nobody is waiting")
-  item
-}
-
-fn Game.right_drawer(self) -> Drawer { @workshop.system.place(@wanted()) }
-
-// These let the tests of other modules cheat.
+// These cheat, and so have to be here, where a game's private fields can be read.
 pub fn peek(game: Game, drawer: Drawer) -> [Item] { game.workshop.contents(drawer) }
 
 pub fn system_of(game: Game) -> System { game.workshop.system }
 
-pub fn right_drawer_in(game: Game) -> Drawer { game.right_drawer() }
+pub fn wanted_in(game: Game) -> Item {
+  :searching(item) = game.stage else panic("nobody is waiting")
+  item
+}
+
+pub fn right_drawer_in(game: Game) -> Drawer { game.workshop.system.place(wanted_in(game)) }
+
+// The same game, in which chance will go another way from here on.
+pub fn with_other_luck(game: Game, seed: Int) -> Game { Game { ..game, rng: random.new(seed) } }
+
+// A game that has gone the same way so far, in which whatever the player hasn't seen is made anew.
+pub fn twin_of(game: Game, edit rng: Rng) -> Game {
+  system = game.revealed_system() else filing.rival_of(game.workshop.system, game.opened, edit rng)
+  wanted: Item? = if game.stage is :searching(item) { item } else { none }
+  restocked = workshop.restocked(game.workshop, system, game.opened, wanted, edit rng)
+  Game { ..game, workshop: Frozen.of(restocked), rng: random.new(rng.next()) }
+}
+
+// A game in which the first two cabinets have been opened, and the first customer is waiting.
+fn at_first_customer(seed: Int) -> Game {
+  var game = after_looks(seed, all_drawers[..10])
+  game.move_on()
+  game
+}
 
 test "there are ten looks, and reopening doesn't use one" {
   var game = Game.new(1)
@@ -36,20 +51,20 @@ test "there are ten looks, and reopening doesn't use one" {
 
 test "a wrong drawer costs a point once, and the customer keeps waiting" {
   var game = at_first_customer(1)
-  wanted = game.wanted()
-  wrong = game.shut_drawers().filter(drawer => drawer != game.right_drawer())[0]
+  wanted = wanted_in(game)
+  wrong = game.shut_drawers().filter(drawer => drawer != right_drawer_in(game))[0]
   expect game.open(wrong) == :wrong and game.score() == -1
   expect game.open(wrong) == :reopened and game.open(all_drawers[0]) == :reopened
   game.move_on()
-  expect game.score() == -1 and game.wanted() == wanted
-  expect game.open(game.right_drawer()) == :found and game.score() == 2
+  expect game.score() == -1 and wanted_in(game) == wanted
+  expect game.open(right_drawer_in(game)) == :found and game.score() == 2
   expect game.open(game.shut_drawers()[0]) == :refused
 }
 
 test "six finds end the day, and only then is the system shown" (seed: Int) {
   var game = at_first_customer(seed)
   for _ in 0..6 {
-    expect game.open(game.right_drawer()) == :found and game.revealed_system() is none
+    expect game.open(right_drawer_in(game)) == :found and game.revealed_system() is none
     game.move_on()
   }
 
@@ -59,7 +74,7 @@ test "six finds end the day, and only then is the system shown" (seed: Int) {
 
 test "the day ends early when nothing unseen is left" {
   var game = at_first_customer(1)
-  right = game.right_drawer()
+  right = right_drawer_in(game)
   for drawer in all_drawers.filter(each => each != right) { _ = game.open(drawer) }
   expect game.open(right) == :found
   game.move_on()
@@ -87,15 +102,4 @@ test "however the drawers are pulled, requests are unseen and the day ends" (see
   }
 
   expect game.finds == 6 or game.opened.size == 25
-}
-
-// The same game, in which chance will go another way from here on.
-pub fn with_other_luck(game: Game, seed: Int) -> Game { Game { ..game, rng: random.new(seed) } }
-
-// A game that has gone the same way so far, in which whatever the player hasn't seen is made anew.
-pub fn twin_of(game: Game, edit rng: Rng) -> Game {
-  system = game.revealed_system() else filing.rival_of(game.workshop.system, game.opened, edit rng)
-  wanted: Item? = if game.stage is :searching(item) { item } else { none }
-  restocked = workshop.restocked(game.workshop, system, game.opened, wanted, edit rng)
-  Game { ..game, workshop: Frozen.of(restocked), rng: random.new(rng.next()) }
 }

@@ -6,13 +6,10 @@ import extra/tui { Frame }
 import ./filing { Drawer, all_drawers }
 import ./game
 import ./items { Feature, Item, Value }
-import ./testing/player { Player, down, left, right, sit_down, up }
-import ./testing/screen { read_cells, read_face }
+import ./testing/player { Player, arrows_between, down, left, right, sit_down, up }
+import ./testing/screen { Spot, line_of_bases, line_of_row, read_cells, read_face, read_outline }
 
 type Phase = looking | waiting(Item) | served(Item) | closed
-
-// A drawer's cabinet and row, or with a row of -1, a cabinet's top.
-type Spot = (Int, Int)
 
 type Model {
   contents: Map<Drawer, List<Item>>,
@@ -308,8 +305,8 @@ fn Model.expect_screen(self, screen: Frame) {
   })
 
   @expect_cabinets(screen)
-  @expect_tops(lines[1])
-  below_cabinets = if screen.rows >= 32 { 12 } else { 8 }
+  @expect_tops(screen)
+  below_cabinets = line_of_bases(screen) + 1
   var story_end = below_cabinets + 2
   if @phase is :closed and @has_written {
     expect lines[story_end]
@@ -435,14 +432,12 @@ fn Model.expect_notebook(self, lines: [Text]) {
 }
 
 fn Model.expect_cabinets(self, screen: Frame) {
-  spacing = if screen.rows >= 32 { 2 } else { 1 }
   for row in 0..5 {
-    expect read_cells(screen, 2, 2 + spacing * row, 1).0 == "{row + 1}"
+    expect read_cells(screen, 2, line_of_row(screen, row), 1).0 == "{row + 1}"
   }
 
   selected = @selected()
-  line = if selected.1 == -1 { 1 } else { 2 + spacing * selected.1 }
-  expect read_cells(screen, 4 + 15 * selected.0, line, 1).0 == "▶"
+  expect read_outline(screen, selected).before == '▶'
   for drawer in all_drawers {
     (text, style) = read_face(screen, drawer)
     spot: Spot = (drawer.cabinet, drawer.row)
@@ -470,32 +465,27 @@ fn Model.expect_cabinets(self, screen: Frame) {
   }
 }
 
-fn Model.expect_tops(self, line: Str) {
+fn Model.expect_tops(self, screen: Frame) {
   for cabinet, letter in ["A", "B", "C", "D", "E"] {
     spot: Spot = (cabinet, -1)
-    cells = line.char_list()[3 + 15 * cabinet..16 + 15 * cabinet].map(char => "{char}")
-    text = cells[1..12].join("").replace("━", "").trim()
-    corner = if spot == @selected() { "◀" } else { "┓" }
+    top = read_outline(screen, spot)
+    text = top.front.replace("━", "").trim()
+    corner: Char = if spot == @selected() { '◀' } else { '┓' }
     if @shows_his_labels() {
       expect text.starts_with("{letter} ")
         and @is_his_label(spot, text[2..])
-        and cells[12] == corner
+        and top.after == corner
     } else if @words.get(spot) is some(word) {
       expect text == "{letter} {word}"
-      expect cells[12] == if @is_flagged(spot, word) { "✗" } else { corner }
+      expect top.after == if @is_flagged(spot, word) { '✗' } else { corner }
     } else {
-      expect text == letter and cells[12] == corner
+      expect text == letter and top.after == corner
     }
   }
 }
 
 fn keys_to_pull(from: Drawer, to: Drawer) -> List<Text> {
-  var keys = List<Text>()
-  for _ in from.cabinet..to.cabinet { keys.push(right) }
-  for _ in to.cabinet..from.cabinet { keys.push(left) }
-  for _ in from.row..to.row { keys.push(down) }
-  for _ in to.row..from.row { keys.push(up) }
-  keys + ["\r"]
+  arrows_between((from.cabinet, from.row), (to.cabinet, to.row)) + ["\r"]
 }
 
 // A few keys. `skill` is the chance of going straight to the drawer that holds the request.

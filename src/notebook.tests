@@ -1,11 +1,5 @@
 import ./filing { all_drawers }
 
-fn after_opening(seed: Int, drawers: [Drawer]) -> Game {
-  var played = Game.new(seed)
-  for drawer in drawers { _ = played.open(drawer) }
-  played
-}
-
 test "a filter goes through every value and back to any, in either direction" {
   var filter = Filter {}, visited = List<Value?>()
   for _ in 0..6 {
@@ -24,7 +18,7 @@ test "the notebook lists just the seen things that have every chosen value" (
   material: Value,
   wear: Value?,
 ) {
-  played = after_opening(seed, drawers)
+  played = game.after_looks(seed, drawers)
   seen = entries(played)
   expect Set.of(seen.map(entry => entry.drawer)) == Set.of(played.opened)
   expect seen.size == played.opened.sum(drawer => played.seen_in(drawer)?.size else 0)
@@ -38,7 +32,7 @@ test "the notebook lists just the seen things that have every chosen value" (
 }
 
 test "the page holds all of the cursor's drawer, and is as full as it can be" {
-  listed = entries(after_opening(1, all_drawers[3..13]))
+  listed = entries(game.after_looks(1, all_drawers[3..13]))
   cursor = all_drawers[each(0..25)]
   height = each(5, 6, 9, 100)
   page = listed[page_start(listed, cursor, height)..].first_items(height)

@@ -54,7 +54,7 @@ fn expect_same_chalking(edit player: Player, size: (Int, Int), edit rng: Rng) {
   _ = player.press("k")
   _ = twin.press("k")
   for _ in 0..3 {
-    way = player.way_to(rng.below(5), rng.between(-1, 4))
+    way = player.way_to((rng.below(5), rng.between(-1, 4)))
     key = chalk_keys[rng.below(chalk_keys.size)]
     for keys in ["{way}{key}", "{key}"] {
       expect without_number(player.screen_after(keys), number)
@@ -146,10 +146,7 @@ test "a question depends only on what the player has seen" {
     if moment.now().is_holding_chalk() { _ = player.press("k") }
 
     // The drawer that holds the request is asked about like any other.
-    if moment.now().game.stage is :searching(_) {
-      home = player.right_drawer()
-      _ = player.press(player.way_to(home.cabinet, home.row))
-    }
+    if moment.now().game.stage is :searching(_) { player.walk_to(player.right_drawer().name()) }
 
     var twin = resume(app.twin_of(player.state, number + number_gap, edit rng))
     for keys in ["q", "n", "?\r\r"] {

@@ -1,7 +1,7 @@
 // One stray key doesn't cost the player the game. The examples are in workshop 7, in the smallest
 // window.
 import ./app { App }
-import ./testing/player { Player, down, left, resume, right, up, walk_to }
+import ./testing/player { Player, down, left, resume, right, up }
 import ./testing/screen { filter_of, front, story_lines }
 import ./testing/setups { after_ten_looks, in_workshop_7, moments_of_day, on_opening_letter }
 
@@ -107,7 +107,7 @@ test "one Enter too many after the chalk or the letter asks before it costs a po
   var player = after_ten_looks()
   before = story_lines(player.press("c"))
   expect before[0].starts_with("The doctor") and before[2].starts_with("Find: knotted line")
-  walk_to(edit player, "C1")
+  player.walk_to("C1")
   for keys in ["km\r\r", "?\r\r", "kmzz\r"] {
     screen = player.screen_after("{keys}")
     expect story_lines(screen.text()) == [before[0], "Press Enter again to open C1.", before[2]]
@@ -124,7 +124,7 @@ test "there's no question about a drawer that would stay shut, or that's open al
     ("C1", "You have no looks left, so C1 stays shut."),
     ("A1", "You look through A1 again, which is free."),
   ] {
-    walk_to(edit player, name)
+    player.walk_to(name)
     lines = story_lines(player.press("k\r\r"))
     expect lines[0] == event and lines[1].starts_with("Study your notebook")
   }

@@ -1,9 +1,9 @@
 // Taking back a step with z. These are in workshop 7, in the smallest window.
 import ./filing { all_drawers }
-import ./testing/player { down, left, right, up, walk_to }
+import ./testing/player { down, left, right, up }
 import ./testing/screen { filter_of, flagged, front, has_chalk, lit, read_face, story_lines }
 import ./testing/setups {
-  after_ten_looks, at_end_with_mixed_marks, between_customers, in_workshop_7,
+  after_ten_looks, at_end_with_mixed_marks, between_customers, in_workshop_7, six_finds,
 }
 
 const nothing = "Nothing to take back."
@@ -29,7 +29,7 @@ test "a mark that was rubbed out comes back, flagged and selected" {
   expect front(before, "A") == "━ A wood ━━" and flagged(before) == ["A"]
 
   _ = player.press("xx")
-  walk_to(edit player, "C2")
+  player.walk_to("C2")
   after = player.screen_after("z")
   expect after.runs() == before.runs() and after.text().contains("▶━ A wood ━━✗")
 }
@@ -104,7 +104,7 @@ test "z does nothing in the letter, and brings back the filter that the chalk cl
 test "putting the chalk down is a step, and the customer keeps waiting" {
   var player = after_ten_looks()
   _ = player.press("ck")
-  walk_to(edit player, "E4")
+  player.walk_to("E4")
   for (keys, face, is_in_hand) in [
     ("uuuu" + each("k", "\r", " ", "c"), "╺measuring╸", false),
     ("z", "╺measuring╸", true),
@@ -129,7 +129,7 @@ test "the chalk is judged only for a mark that wasn't taken back" {
   var player = in_workshop_7()
   _ = player.press(keys)
   _ = player.open_shop()
-  player.serve("E4 D4 E1 C2 E3 D3")
+  player.serve(six_finds)
   screen = player.press("")
   expect screen.contains("You scored 18 out of 18") and screen.contains("Your chalk") == is_judged
   expect player.press("nnz").contains(nothing)
@@ -168,9 +168,9 @@ test "z stops at a look, a wrong drawer, a find, the first call and closing up" 
 test "a mark can't be slipped in before the first customer, once the request has been heard" {
   var player = after_ten_looks()
   _ = player.press("czk")
-  walk_to(edit player, "E4")
+  player.walk_to("E4")
   _ = player.press("uuuuc")
-  player.serve("E4 D4 E1 C2 E3 D3")
+  player.serve(six_finds)
   expect player.press("").contains("Your chalk: 1 of 30 right, and 0 before the first customer.")
 }
 
@@ -218,7 +218,7 @@ test "a new game starts with nothing to take back" {
 
 test "reopening a drawer is taken back, with the filter that it cleared and the message" {
   var player = each(after_ten_looks(), between_customers(), at_end_with_mixed_marks())
-  walk_to(edit player, "A1")
+  player.walk_to("A1")
   before = player.screen_after("ms")
   expect filter_of(player.screen_after("\r\r")) == "any any any any any"
   expect player.screen_after("{down}z").runs() == before.runs()
@@ -226,7 +226,7 @@ test "reopening a drawer is taken back, with the filter that it cleared and the 
 
 test "pulling a drawer that stays shut is one step, however often it's tried" {
   var player = each(after_ten_looks(), between_customers(), at_end_with_mixed_marks())
-  walk_to(edit player, "C1")
+  player.walk_to("C1")
   before = player.screen_after("m")
   expect player.press("\r\r ").contains("C1 stays shut")
   expect player.screen_after("z").runs() == before.runs()

@@ -2,8 +2,9 @@ import random
 import ./filing { Drawer, all_drawers }
 import ./items { Feature, Item }
 import ./notebook
-import ./testing/player { Player, down, left, right, sit_down, up }
-import ./testing/screen { read_cells, read_face, read_plate, read_tops, story_lines }
+import ./testing/player { down, left, right, sit_down, up }
+import ./testing/screen { read_bases, read_cells, read_face, read_tops, story_lines }
+import ./testing/setups { at_end, between_customers }
 
 test "a game begins with 25 shut drawers" {
   var player = sit_down()
@@ -37,7 +38,7 @@ test "an opened drawer's things are listed with all their features" {
 
 test "a drawer that's cut by the edge of the notebook's page doesn't look whole" {
   var player = sit_down(7, size: (80, 22))
-  for drawer in all_drawers[..10] { _ = player.pull(drawer) }
+  player.take_ten_looks()
 
   // Around B1 there's room for just one thing from A5, and two from B2.
   rows = player.pull(all_drawers[5]).lines()[14..21].map(row => "{row}")
@@ -119,7 +120,7 @@ test "x clears the filter, and so does opening a drawer" {
 test "an eleventh look is refused, and no customer comes until called" {
   var player = sit_down()
   expect player.press("c").contains("10 looks left")
-  for drawer in all_drawers[..10] { _ = player.pull(drawer) }
+  player.take_ten_looks()
   screen = player.pull(all_drawers[10])
   expect screen.contains("C1 stays shut") and screen.contains("press c to call the first customer")
   expect screen.count("╺━╸") == 15
@@ -151,18 +152,18 @@ test "while a customer waits, one press filters by their request" {
 }
 
 test "at the end, the labels alone lead to everything in the workshop" {
-  has_rails = each(false, true)
-  var player = sit_down(each(1..=6), size: (80, if has_rails { 32 } else { 24 }))
+  var player = sit_down(each(1..=6), size: (80, each(24, 32)))
   _ = player.open_shop()
   text = player.serve_everyone()
   expect text.contains("You scored 18 out of 18") and text.contains("The shop is yours")
 
   screen = player.screen_after("")
   tops = read_tops(screen)
+  bases = read_bases(screen)
   [outer] = Feature.all.filter(feature => tops.all(top => feature.labels.has(top[2..])))
     else panic("the tops don't name one feature")
   for drawer in all_drawers {
-    base = read_plate(screen, drawer.cabinet, if has_rails { 11 } else { 7 })
+    base = bases[drawer.cabinet]
     inner = Feature.all.first_where(feature => base == "by {feature.title.lower_ascii()}")
       else panic("the base doesn't name a feature")
     for item in game.peek(player.now().game, drawer) {
@@ -215,18 +216,9 @@ test "at the end, the filter still lights up an opened drawer" {
   expect lighting_keys == 2
 }
 
-// In workshop 7, the first customer has been given the knotted line, and then C1 has been pulled.
-fn refused_between_customers() -> Player {
-  var player = sit_down(7)
-  _ = player.open_shop()
-  _ = player.pull_named("E4")
-  _ = player.pull_named("C1")
-  player
-}
-
 test "between customers, a shut drawer says why it stays shut, and costs nothing" {
-  var player = refused_between_customers()
-  screen = player.press("")
+  var player = between_customers()
+  screen = player.pull_named("C1")
   lines = story_lines(screen)
   expect lines[0] == "Nobody is waiting, so C1 stays shut."
   expect lines[1] == "Press c to call the next customer."
@@ -235,7 +227,8 @@ test "between customers, a shut drawer says why it stays shut, and costs nothing
 }
 
 test "between customers, the message stays until another drawer is pulled" {
-  var player = refused_between_customers()
+  var player = between_customers()
+  _ = player.pull_named("C1")
   for keys in ["{right}{down}", "m", "?\r", "n"] {
     expect story_lines(player.press(keys))[0] == "Nobody is waiting, so C1 stays shut."
   }
@@ -249,7 +242,8 @@ test "between customers, the message stays until another drawer is pulled" {
 }
 
 test "calling a customer clears the message" {
-  var player = refused_between_customers()
+  var player = between_customers()
+  _ = player.pull_named("C1")
   screen = player.press("c")
   lines = story_lines(screen)
   expect lines[0].starts_with("The clockmaker comes in.") and lines[2].starts_with("Find: dip pen")
@@ -271,18 +265,9 @@ test "after the last customer a shut drawer says why too, until the shop is clos
   expect read_tops(screen) == ["A steel", "B wood", "C brass", "D bone", "E leather"]
 }
 
-// In workshop 7, everyone has been served and the shop closed up, and then C1 has been pulled.
-fn refused_at_end() -> Player {
-  var player = sit_down(7, size: (80, 22))
-  _ = player.open_shop()
-  player.serve("E4 D4 E1 C2 E3 D3")
-  _ = player.pull_named("C1")
-  player
-}
-
 test "at the end, a shut drawer says why it stays shut, under the score and the verdict" {
-  var player = refused_at_end()
-  lines = story_lines(player.press(""))
+  var player = at_end()
+  lines = story_lines(player.pull_named("C1"))
   expect lines[0].starts_with("You scored 18 out of 18") and lines[1].contains("The shop is yours")
   expect lines[2] == "The day is over, so C1 stays shut. Press n for a new workshop, or q to quit."
   expect story_lines(player.pull_named("A1"))
@@ -290,7 +275,8 @@ test "at the end, a shut drawer says why it stays shut, under the score and the 
 }
 
 test "at the end, the message stays until another drawer is pulled or a new game starts" {
-  var player = refused_at_end()
+  var player = at_end()
+  _ = player.pull_named("C1")
   for keys in ["{right}{down}", "m", "x", "w", "?\r", "c"] {
     expect story_lines(player.press(keys))[2].starts_with("The day is over, so C1 stays shut.")
   }

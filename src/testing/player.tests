@@ -7,7 +7,7 @@ import /src/game
 import /src/items { Feature, Item }
 import /src/scene { Scene }
 import /src/view
-import ./screen { position }
+import ./screen { Spot, spot_named }
 
 pub const up = "\x1b[A"
 pub const down = "\x1b[B"
@@ -19,6 +19,9 @@ pub type Player { pub state: App, session: ui.Session }
 pub fn sit_down(workshop_number: Int = 1, size: (Int, Int) = (80, 24)) -> Player {
   Player { state: App.new(workshop_number), session: ui.Session.new(size) }
 }
+
+// A player who carries on from this moment, in the smallest window.
+pub fn resume(moment: App) -> Player { Player { state: moment, session: ui.Session.new((80, 22)) } }
 
 pub fn Player.now(self) -> read Scene { @state.now() }
 
@@ -38,40 +41,49 @@ pub fn Player.resize(edit self, size: (Int, Int)) {
   _ = @press("")
 }
 
-// The arrows that lead to a drawer, or with a row of -1 to a top.
-pub fn Player.way_to(self, cabinet: Int, row: Int) -> Text {
-  across = cabinet - @now().selected_drawer().cabinet
-  along = row - if @now().selected() is :drawer(drawer) { drawer.row } else { -1 }
-  sideways = if across < 0 { left.repeat(-across) } else { right.repeat(across) }
-  upright = if along < 0 { up.repeat(-along) } else { down.repeat(along) }
-  sideways + upright
+// The arrows that lead from the selection to this spot.
+pub fn Player.way_to(self, spot: Spot) -> Text {
+  from: Spot = match @now().selected() {
+    :top(cabinet) => (cabinet, -1)
+    :drawer(drawer) => (drawer.cabinet, drawer.row)
+  }
+
+  arrows_between(from, spot).join("")
 }
+
+pub fn arrows_between(from: Spot, to: Spot) -> List<Text> {
+  var keys = List<Text>()
+  for _ in from.0..to.0 { keys.push(right) }
+  for _ in to.0..from.0 { keys.push(left) }
+  for _ in from.1..to.1 { keys.push(down) }
+  for _ in to.1..from.1 { keys.push(up) }
+  keys
+}
+
+// Walks to a drawer such as "C1", or to a top such as "C".
+pub fn Player.walk_to(edit self, name: Str) { _ = @press(@way_to(spot_named(name))) }
 
 // Walks to a drawer with the arrows, and pulls it.
 pub fn Player.pull(edit self, drawer: Drawer) -> Text {
-  @press("{@way_to(drawer.cabinet, drawer.row)}\r")
+  @press("{@way_to((drawer.cabinet, drawer.row))}\r")
 }
 
-// Opens the first two cabinets, and calls a customer.
-pub fn Player.open_shop(edit self) -> Text {
+pub fn Player.pull_named(edit self, name: Str) -> Text { @press("{@way_to(spot_named(name))}\r") }
+
+// Opens the first two cabinets.
+pub fn Player.take_ten_looks(edit self) {
   for drawer in all_drawers[..10] { _ = @pull(drawer) }
+}
+
+// Takes the ten looks, and calls the first customer.
+pub fn Player.open_shop(edit self) -> Text {
+  @take_ten_looks()
   @press("c")
 }
 
-pub fn Player.wanted(self) -> Item {
-  :searching(item) = @now().game.stage else panic("nobody is waiting")
-  item
-}
+pub fn Player.wanted(self) -> Item { game.wanted_in(@now().game) }
 
 pub fn Player.right_drawer(self) -> Drawer { game.right_drawer_in(@now().game) }
-
-// A player who carries on from this moment, in the smallest window.
-pub fn resume(moment: App) -> Player { Player { state: moment, session: ui.Session.new((80, 22)) } }
-
-// Walks to the drawer with this name, such as "C1", and pulls it.
-pub fn Player.pull_named(edit self, name: Str) -> Text {
-  @pull(all_drawers.first_where(drawer => drawer.name() == name) else panic("no such drawer"))
-}
 
 // Opens each of these drawers in turn, and presses c after each.
 pub fn Player.serve(edit self, names: Str) {
@@ -83,34 +95,25 @@ pub fn Player.serve(edit self, names: Str) {
 
 // Serves everyone on the first try, and closes up.
 pub fn Player.serve_everyone(edit self) -> Text {
-  for _ in 0..6 {
-    _ = @pull(@right_drawer())
-    _ = @press("c")
-  }
-
+  for _ in 0..6 { @serve(@right_drawer().name()) }
   @press("")
 }
 
-pub fn walk_to(edit player: Player, name: Str) {
-  (cabinet, row) = position(name)
-  _ = player.press(player.way_to(cabinet, row))
-}
-
 // With the chalk in hand, presses a feature's key on the place until it has this label.
-pub fn write(edit player: Player, name: Str, label: Str) {
+pub fn Player.write(edit self, name: Str, label: Str) {
   feature = Feature.all.first_where(each => each.labels.has(label)) else panic("no such label")
-  walk_to(edit player, name)
+  @walk_to(name)
   for _ in 0..5 {
-    _ = player.press(feature.title[..1].lower_ascii())
-    if player.now().chalk.mark(player.now().selected())?.label() == label { return }
+    _ = @press(feature.title[..1].lower_ascii())
+    if @now().chalk.mark(@now().selected())?.label() == label { return }
   }
 
   panic("the key never came to {label}")
 }
 
 // Takes up the chalk, writes each label on its place, and puts it down.
-pub fn chalk_up(edit player: Player, marks: [(Str, Str)]) -> Frame {
-  _ = player.press("k")
-  for (name, label) in marks { write(edit player, name, label) }
-  player.screen_after("k")
+pub fn Player.chalk_up(edit self, marks: [(Str, Str)]) -> Frame {
+  _ = @press("k")
+  for (name, label) in marks { @write(name, label) }
+  @screen_after("k")
 }

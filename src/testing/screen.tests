@@ -2,10 +2,25 @@
 import extra/tui { Frame, Style }
 import /src/filing { Drawer, all_drawers }
 
-// The cabinet and row of a drawer such as "C1", or of a top such as "C", whose row is -1.
-pub fn position(name: Str) -> (Int, Int) {
+// A drawer's cabinet and row, or with a row of -1, a cabinet's top.
+pub type Spot = (Int, Int)
+
+// A drawer such as "C1", or a top such as "C".
+pub fn spot_named(name: Str) -> Spot {
   (Int(name[0]) - Int('A'), if name.size == 1 { -1 } else { Int(name[1]) - Int('1') })
 }
+
+// Where the cabinets are. Nothing else in the tests works that out.
+const front_width = 11
+
+fn front_column(cabinet: Int) -> Int { 5 + 15 * cabinet }
+
+// A window of 32 rows or more has a rail between drawers.
+pub fn line_of_row(screen: Frame, row: Int) -> Int {
+  if row == -1 { 1 } else if screen.rows >= 32 { 2 + 2 * row } else { 2 + row }
+}
+
+pub fn line_of_bases(screen: Frame) -> Int { line_of_row(screen, 4) + 1 }
 
 // The text and style of `width` cells, from this column and row, which have to be of one style.
 pub fn read_cells(screen: Frame, column: Int, row: Int, width: Int) -> (Text, Style) {
@@ -15,42 +30,55 @@ pub fn read_cells(screen: Frame, column: Int, row: Int, width: Int) -> (Text, St
   (chosen.map(cell => "{cell.0}").join("").trim(), chosen[0].1)
 }
 
-// The front of a drawer, in a window of 80 columns. One of 32 rows or more has rails.
+// The front of a drawer, which has to be of one style.
 pub fn read_face(screen: Frame, drawer: Drawer) -> (Text, Style) {
-  spacing = if screen.rows >= 32 { 2 } else { 1 }
-  read_cells(screen, 5 + 15 * drawer.cabinet, 2 + spacing * drawer.row, 11)
+  read_cells(screen, front_column(drawer.cabinet), line_of_row(screen, drawer.row), front_width)
 }
 
-// The words that are written on a cabinet's top or base.
-pub fn read_plate(screen: Frame, cabinet: Int, row: Int) -> Text {
-  read_cells(screen, 5 + 15 * cabinet, row, 11).0.replace("━", "").trim()
+// The words that are written on a cabinet's top or base, which have to be of one style.
+fn read_plate(screen: Frame, cabinet: Int, line: Int) -> Text {
+  read_cells(screen, front_column(cabinet), line, front_width).0.replace("━", "").trim()
 }
 
 pub fn read_tops(screen: Frame) -> List<Text> {
-  List.filled_by(5, cabinet => read_plate(screen, cabinet, 1))
+  List.filled_by(5, cabinet => read_plate(screen, cabinet, line_of_row(screen, -1)))
 }
 
-// What's on the front of a drawer or a top, without color.
-pub fn front(screen: Frame, name: Str) -> Text {
-  (cabinet, row) = position(name)
-  chars = screen.text().lines()[2 + row].char_list()[5 + 15 * cabinet..16 + 15 * cabinet]
-  chars.map(char => "{char}").join("").trim()
+pub fn read_bases(screen: Frame) -> List<Text> {
+  List.filled_by(5, cabinet => read_plate(screen, cabinet, line_of_bases(screen)))
 }
 
-// The drawers and tops that bear a flag, without color.
+// A drawer or a top without color: its front, and the cabinet's side or the pointer at each end.
+pub data Outline { before: Char, front: Text, after: Char }
+
+pub fn read_outline(screen: Frame, spot: Spot) -> Outline {
+  line = screen.text().lines()[line_of_row(screen, spot.1)].char_list()
+  start = front_column(spot.0)
+  Outline {
+    before: line[start - 1],
+    front: line[start..start + front_width].map(char => "{char}").join("").trim(),
+    after: line[start + front_width],
+  }
+}
+
+pub fn front(screen: Frame, name: Str) -> Text { read_outline(screen, spot_named(name)).front }
+
+// The drawers and tops that bear a flag.
 pub fn flagged(screen: Frame) -> List<Text> {
   var names = List<Text>()
   for cabinet in ["A", "B", "C", "D", "E"] {
     for row in ["", "1", "2", "3", "4", "5"] {
-      (across, down_to) = position(cabinet + row)
-      line = screen.text().lines()[2 + down_to].char_list()
-      if line[4 + 15 * across..17 + 15 * across].has('✗') { names.push(cabinet + row) }
+      outline = read_outline(screen, spot_named(cabinet + row))
+      if "{outline.before}{outline.front}{outline.after}".contains("✗") {
+        names.push(cabinet + row)
+      }
     }
   }
 
   names
 }
 
+// The drawers that are green.
 pub fn lit(screen: Frame) -> List<Text> {
   all_drawers
     .filter(drawer => read_face(screen, drawer).1.background == :numbered(28))

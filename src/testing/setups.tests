@@ -3,8 +3,11 @@
 import random
 import /src/app { App }
 import /src/filing { all_drawers }
-import ./player { Player, chalk_up, down, left, resume, right, sit_down, up, walk_to, write }
+import ./player { Player, down, left, resume, right, sit_down, up }
 import ./screen { flagged }
+
+// The drawers that hold the six requests, if the ten looks were taken and no other was opened.
+pub const six_finds = "E4 D4 E1 C2 E3 D3"
 
 pub fn in_workshop_7() -> Player { sit_down(7, size: (80, 22)) }
 
@@ -14,7 +17,7 @@ pub fn on_opening_letter() -> Player { resume(App.new(7, is_reading_letter: true
 // The first two cabinets have been opened, and nobody has been called.
 pub fn after_ten_looks() -> Player {
   var player = in_workshop_7()
-  for drawer in all_drawers[..10] { _ = player.pull(drawer) }
+  player.take_ten_looks()
   player
 }
 
@@ -26,17 +29,25 @@ pub fn between_customers() -> Player {
   player
 }
 
+// Everyone has been served on the first try, and the shop closed up.
+pub fn at_end() -> Player {
+  var player = in_workshop_7()
+  _ = player.open_shop()
+  player.serve(six_finds)
+  player
+}
+
 // Five marks were written before the first customer, and three places changed while he waited.
 pub fn at_end_with_mixed_marks() -> Player {
   var player = after_ten_looks()
   early = [("A", "steel"), ("A1", "steel"), ("C1", "gift"), ("C2", "found"), ("E5", "new")]
-  expect flagged(chalk_up(edit player, early)).is_empty()
+  expect flagged(player.chalk_up(early)).is_empty()
   expect player.press("ck").contains("The doctor comes in.")
-  write(edit player, "E", "leather")
-  write(edit player, "E4", "measuring")
-  walk_to(edit player, "C1")
+  player.write("E", "leather")
+  player.write("E4", "measuring")
+  player.walk_to("C1")
   _ = player.press("xk")
-  player.serve("E4 D4 E1 C2 E3 D3")
+  player.serve(six_finds)
   player
 }
 
