@@ -2,7 +2,7 @@
 import random
 import ./filing { Drawer }
 import ./game { Game }
-import ./testing/player { sit_down }
+import ./testing/player { right, sit_down }
 
 // The words on the screen, without the frame's sides or the line breaks.
 fn letter_as_read() -> Text {
@@ -62,4 +62,22 @@ test "the whole letter, with its keys, shows in the smallest window" {
   words = letter_as_read()
   expect words.contains(paragraphs.join(" "))
   expect words.contains(keys.map(((key, action)) => "{key} {action}").join(" "))
+}
+
+test "the letter fits the smallest window, and closing it doesn't open a drawer" {
+  var player = sit_down(size: (80, 22))
+  screen = player.press("?")
+  expect screen.contains("To my apprentice") and screen.contains("go into the workshop")
+  expect not screen.contains("…")
+  expect player.press(each("\r", " ", "?")).contains("10 looks left")
+}
+
+test "the letter gives the real rules, and no key plays while it's open" {
+  var player = sit_down()
+  words = player.press("?{right}mc").replace("│", " ").words().list().join(" ")
+  expect words.contains("open 10 drawers") and words.contains("6 customers")
+  expect words.contains("A find earns 3 points, and a wrong drawer costs 1. Reopening is free.")
+
+  var untouched = sit_down()
+  expect player.press("\r") == untouched.press("")
 }

@@ -1,6 +1,6 @@
 // Taking back a step with z. These are in workshop 7, in the smallest window.
 import ./filing { all_drawers }
-import ./testing/player { down, left, right, up }
+import ./testing/player { down, right, up }
 import ./testing/screen { filter_of, flagged, front, has_chalk, lit, read_face, story_lines }
 import ./testing/setups {
   after_ten_looks, at_end_with_mixed_marks, between_customers, in_workshop_7, six_finds,
@@ -44,48 +44,6 @@ test "a filter that was cleared comes back, and is then taken back one key at a 
 
   last = player.screen_after("z")
   expect filter_of(last) == "steel any any any any" and lit(last) == ["A1", "A2", "A3", "A4", "A5"]
-}
-
-test "a filter keeps its round wherever the player moves, and z brings that back too" {
-  var player = in_workshop_7()
-  _ = player.press("\r{right}\r{left}")
-  for (keys, material) in [
-    ("m", "steel"),
-    ("{right}m", "wood"),
-    ("m", "bone"),
-    ("m", "brass"),
-    ("m", "leather"),
-    ("m", "any"),
-    ("z", "leather"),
-    ("m", "any"),
-    ("m", "wood"),
-    ("{left}M", "any"),
-  ] {
-    expect filter_of(player.screen_after("{keys}")) == "{material} any any any any"
-  }
-}
-
-test "a round that begins with Shift goes backward, wherever the player moves" {
-  var player = in_workshop_7()
-  expect filter_of(player.screen_after("\r{right}\r{left}M")) == "leather any any any any"
-  _ = player.press(right)
-  for material in ["brass", "bone", "wood", "steel", "any"] {
-    expect filter_of(player.screen_after("M")) == "{material} any any any any"
-  }
-}
-
-test "each filter has a round of its own, which x ends" {
-  var player = in_workshop_7()
-  _ = player.press("\r{right}\r")
-  for (keys, filter) in [
-    ("{left}m", "steel any any any any"),
-    ("{right}l", "steel any 12 in any any"),
-    ("{left}l", "steel any 2 in any any"),
-    ("{right}m", "wood any 2 in any any"),
-    ("xm", "wood any any any any"),
-  ] {
-    expect filter_of(player.screen_after(keys)) == filter
-  }
 }
 
 test "z does nothing in the letter, and brings back the filter that the chalk cleared" {

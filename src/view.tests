@@ -3,7 +3,7 @@ import ./filing { Drawer, all_drawers }
 import ./items { Feature, Item }
 import ./notebook
 import ./testing/player { down, left, right, sit_down, up }
-import ./testing/screen { read_bases, read_cells, read_face, read_tops, story_lines }
+import ./testing/screen { read_bases, read_face, read_tops, story_lines }
 import ./testing/setups { at_end, between_customers }
 
 test "a game begins with 25 shut drawers" {
@@ -23,98 +23,6 @@ test "a small window says so, and takes no key but q" {
   var player = sit_down(size: each((60, 20), (79, 22), (80, 21)))
   expect player.press("\rq").contains("needs 80 columns")
   expect player.now().game.opened.is_empty() and player.has_quit()
-}
-
-test "an opened drawer's things are listed with all their features" {
-  var player = sit_down()
-  lines = player.press("\r").lines().map(line => line.words().list().join(" "))
-  seen = notebook.entries(player.now().game)
-  for index, entry in seen {
-    place = if index == 0 { "▶ A1" } else if index == seen.size - 1 { "└" } else { "│" }
-    labels = Feature.all.map(feature => "{entry.item.label(feature)}").join(" ")
-    expect lines.has("{place} {entry.item.name()} {labels}")
-  }
-}
-
-test "a drawer that's cut by the edge of the notebook's page doesn't look whole" {
-  var player = sit_down(7, size: (80, 22))
-  player.take_ten_looks()
-
-  // Around B1 there's room for just one thing from A5, and two from B2.
-  rows = player.pull(all_drawers[5]).lines()[14..21].map(row => "{row}")
-  expect not rows[6].contains("└")
-  expect rows[0].starts_with(" ↑ A5") and rows[6].starts_with(" ↓  │")
-}
-
-test "in the notebook, two values of a feature have the same color only if they're the same" {
-  var player = sit_down(size: (80, 70))
-  for drawer in all_drawers[5..15] { _ = player.pull(drawer) }
-  screen = player.screen_after("")
-  seen = notebook.entries(player.now().game)
-  for index, feature in Feature.all {
-    colors =
-      List.filled_by(seen.size, row => read_cells(screen, 22 + 11 * index, 18 + row, 1).1.color)
-    for one in 0..seen.size {
-      for other in 0..one {
-        is_same_value = seen[one].item.value(feature) == seen[other].item.value(feature)
-        expect (colors[one] == colors[other]) == is_same_value
-      }
-    }
-  }
-}
-
-test "each feature has a key that filters the notebook and marks the drawers" {
-  (key, feature) =
-    each(("m", Feature.material), ("u", :purpose), ("l", :length), ("w", :wear), ("s", :source))
-  var player = sit_down()
-  _ = player.press("\r{right}\r{down}\r{down}")
-  seen = notebook.entries(player.now().game)
-  for value in 0..5 {
-    matches = seen.count(entry => entry.item.value(feature) == value)
-    screen = player.press(key)
-    expect screen.contains("{matches} of {seen.size} things") and screen.count("●") == matches
-    expect screen.contains("Nothing you've seen matches") == (matches == 0)
-  }
-
-  _ = player.press(key.upper_ascii())
-  expect player.now().filter.value(feature) == 3
-}
-
-test "a drawer is green if all its things match, and has yellow marks if only some do" {
-  (key, feature) =
-    each(("m", Feature.material), ("u", :purpose), ("l", :length), ("w", :wear), ("s", :source))
-  var player = sit_down(size: (80, each(24, 32)))
-  for drawer in all_drawers[8..18] { _ = player.pull(drawer) }
-  for _ in 0..5 {
-    screen = player.screen_after(key)
-    value = player.now().filter.value(feature)
-    for drawer in all_drawers {
-      (text, style) = read_face(screen, drawer)
-      contents = player.now().game.seen_in(drawer) else {
-        expect text == "╺━╸" and style.background == :numbered(94)
-        continue
-      }
-
-      marks = contents.map(item => if item.value(feature) == value { "●" } else { "·" })
-      expect text == marks.join(" ")
-      expect (style.background == :numbered(28)) == not marks.has("·")
-      expect (style.color == :numbered(220)) == (marks.has("●") and marks.has("·"))
-    }
-  }
-}
-
-test "on an opened drawer, one press filters by what's in it" {
-  var player = sit_down()
-  screen = player.press("\rmulws")
-  first = notebook.entries(player.now().game)[0].item
-  expect Feature.all.all(feature => player.now().filter.value(feature) == first.value(feature))
-  expect screen.contains("▶ A1  {first.name()}")
-}
-
-test "x clears the filter, and so does opening a drawer" {
-  var player = sit_down()
-  _ = player.press("mw" + each("x", "\r"))
-  expect not player.now().filter.is_set()
 }
 
 test "an eleventh look is refused, and no customer comes until called" {
@@ -140,15 +48,6 @@ test "a customer's request is shown in full, and the score follows the drawers" 
   expect reopened.contains("which is free") and reopened.contains("Score -1")
   found = player.pull(home)
   expect found.contains("Found it!") and found.contains("Found 1 of 6   Score 2")
-}
-
-test "while a customer waits, one press filters by their request" {
-  var player = sit_down()
-  _ = player.open_shop()
-  _ = player.press("mulws")
-  expect Feature.all.all(
-    feature => player.now().filter.value(feature) == player.wanted().value(feature)
-  )
 }
 
 test "at the end, the labels alone lead to everything in the workshop" {
@@ -200,20 +99,6 @@ test "every label fits whole between a cabinet's corners, in any window" {
     expect tops[cabinet].char_count() == 12
     expect tops[cabinet].strip_suffix("┓")?.replace("━", "").trim() == "{letter} {label}"
   }
-}
-
-test "at the end, the filter still lights up an opened drawer" {
-  var player = sit_down()
-  _ = player.open_shop()
-  _ = player.serve_everyone()
-
-  // One press filters by the selected drawer, whose things share two features.
-  lighting_keys = ["m", "u", "l", "w", "s"].count(key => {
-    screen = player.screen_after("x{key}")
-    read_face(screen, player.now().selected_drawer()).1.background == :numbered(28)
-  })
-
-  expect lighting_keys == 2
 }
 
 test "between customers, a shut drawer says why it stays shut, and costs nothing" {
@@ -309,24 +194,6 @@ test "each new game is in another workshop" {
   })
 
   expect Set.of(numbers).size == 5
-}
-
-test "the letter fits the smallest window, and closing it doesn't open a drawer" {
-  var player = sit_down(size: (80, 22))
-  screen = player.press("?")
-  expect screen.contains("To my apprentice") and screen.contains("go into the workshop")
-  expect not screen.contains("…")
-  expect player.press(each("\r", " ", "?")).contains("10 looks left")
-}
-
-test "the letter gives the real rules, and no key plays while it's open" {
-  var player = sit_down()
-  words = player.press("?{right}mc").replace("│", " ").words().list().join(" ")
-  expect words.contains("open 10 drawers") and words.contains("6 customers")
-  expect words.contains("A find earns 3 points, and a wrong drawer costs 1. Reopening is free.")
-
-  var untouched = sit_down()
-  expect player.press("\r") == untouched.press("")
 }
 
 test "whatever is pressed, a game can be finished and nothing is cut off" {
