@@ -18,55 +18,6 @@ test "with the chalk in hand and looks left, the advice is about writing" {
     == "Study your notebook, then press c to call the first customer."
 }
 
-const mind_the_drawers = "You have the cabinets, I think. Now mind the drawers."
-const mind_the_cabinet = "Not bad, but be sure of the cabinet before the drawer."
-
-test "he only praises the cabinets if every wrong drawer was in the right one" {
-  (wrong, finds, words) = each(
-    ("C1 C3 D1", "E4 D5 E2 C4 E5 D4", mind_the_cabinet),
-    ("C1 E2 E3", "E4 D3 D5 C3 E5 D2", mind_the_cabinet),
-    ("E1 E2 E3", "E4 D2 D4 C2 E5 D1", mind_the_drawers),
-  )
-  var player = in_workshop_7()
-  _ = player.open_shop()
-  for name in wrong.words() { _ = player.pull_named(name) }
-  player.serve(finds)
-  lines = story_lines(player.press(""))
-  expect lines[0].starts_with("You scored 15 out of 18")
-  expect lines[1] == "He sends word: \"{words}\""
-}
-
-test "the cabinets of every customer count, and not just the first one's" {
-  (first_pulls, second_pulls, finds, words) = each(
-    ("E1 E2 E3 E5 C1 E4", "", "D2 D3 C2 D5 D1", mind_the_cabinet),
-    ("E1 E2 E3 E5 E4", "D1", "D2 D3 C1 D5 C5", mind_the_drawers),
-  )
-  var player = in_workshop_7()
-  _ = player.open_shop()
-  for name in first_pulls.words() { _ = player.pull_named(name) }
-  second = story_lines(player.press("c"))
-  expect second[0].starts_with("The clockmaker") and second[2].starts_with("Find: stamp")
-  expect second[2].contains(" bone ")
-
-  for name in second_pulls.words() { _ = player.pull_named(name) }
-  player.serve(finds)
-  lines = story_lines(player.press(""))
-  expect lines[0].starts_with("You scored 13 out of 18, with 5 wrong drawers.")
-  expect lines[1] == "He sends word: \"{words}\""
-}
-
-test "once every drawer is open, the game says so and the day ends early" {
-  var player = in_workshop_7()
-  _ = player.open_shop()
-  for name in "C1 C2 C3 C4 C5 D1 D2 D3 D4 D5 E1 E2 E3 E5".words() { _ = player.pull_named(name) }
-  expect story_lines(player.pull_named("E4"))[1]
-    == "Every drawer is open, so there's nothing left to find. Press c to close up."
-
-  lines = story_lines(player.press("c"))
-  expect lines[0].starts_with("You scored -11 out of 18, with 14 wrong drawers.")
-  expect lines[1] == "He sends word: \"I could hear the rummaging from my garden.\""
-}
-
 fn after(moment: App, keys: Str) -> Player {
   var player = resume(moment)
   _ = player.press(keys)

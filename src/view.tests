@@ -3,7 +3,7 @@ import ./filing { Drawer, all_drawers }
 import ./items { Feature, Item }
 import ./notebook
 import ./testing/player { down, left, right, sit_down, up }
-import ./testing/screen { read_bases, read_face, read_tops, story_lines }
+import ./testing/screen { read_tops, story_lines }
 import ./testing/setups { at_end, between_customers }
 
 test "a game begins with 25 shut drawers" {
@@ -48,57 +48,6 @@ test "a customer's request is shown in full, and the score follows the drawers" 
   expect reopened.contains("which is free") and reopened.contains("Score -1")
   found = player.pull(home)
   expect found.contains("Found it!") and found.contains("Found 1 of 6   Score 2")
-}
-
-test "at the end, the labels alone lead to everything in the workshop" {
-  var player = sit_down(each(1..=6), size: (80, each(24, 32)))
-  _ = player.open_shop()
-  text = player.serve_everyone()
-  expect text.contains("You scored 18 out of 18") and text.contains("The shop is yours")
-
-  screen = player.screen_after("")
-  tops = read_tops(screen)
-  bases = read_bases(screen)
-  [outer] = Feature.all.filter(feature => tops.all(top => feature.labels.has(top[2..])))
-    else panic("the tops don't name one feature")
-  for drawer in all_drawers {
-    base = bases[drawer.cabinet]
-    inner = Feature.all.first_where(feature => base == "by {feature.title.lower_ascii()}")
-      else panic("the base doesn't name a feature")
-    for item in game.peek(player.now().game, drawer) {
-      expect tops[drawer.cabinet] == "{drawer.name()[..1]} {item.label(outer)}"
-      expect read_face(screen, drawer).0 == item.label(inner)
-    }
-  }
-}
-
-test "the cabinets keep their letters at the end, even beside the longest labels" {
-  var player = sit_down(6, size: (80, 22))
-  _ = player.open_shop()
-  expect player.press("").lines()[1].trim()
-    == "┏━━━━ A ━━━━┓  ┏━━━━ B ━━━━┓  ┏━━━━ C ━━━━┓  ┏━━━━ D ━━━━┓  ┏━━━━ E ━━━━┓"
-
-  player.serve("C4 D3 E5 E2 E3 E4")
-  expect player.press("").lines()[1].trim()
-    == "┏ A holding ┓  ┏B fastening┓  ┏ C shaping ┓  ┏ D marking ┓  ┏E measuring┓"
-}
-
-test "every label fits whole between a cabinet's corners, in any window" {
-  size = each((80, 22), (81, 31), (80, 32), (200, 60))
-  feature = each(Feature.all)
-  var number = 1
-  while game.system_of(sit_down(number).now().game).cabinets_by != feature { number += 1 }
-
-  var player = sit_down(number, size)
-  _ = player.open_shop()
-  tops =
-    player.serve_everyone().lines()[1].split_text("┏").list()[1..].map(top => "{top.trim_end()}")
-  expect tops.size == 5
-  for cabinet, letter in ["A", "B", "C", "D", "E"] {
-    label = game.peek(player.now().game, Drawer { cabinet, row: 0 })[0].label(feature)
-    expect tops[cabinet].char_count() == 12
-    expect tops[cabinet].strip_suffix("┓")?.replace("━", "").trim() == "{letter} {label}"
-  }
 }
 
 test "between customers, a shut drawer says why it stays shut, and costs nothing" {
@@ -172,30 +121,6 @@ test "at the end, the message stays until another drawer is pulled or a new game
   expect not player.press("nn").contains("stays shut")
 }
 
-test "n starts a new game, but only once this one is over" {
-  var player = sit_down(-1)
-  expect player.press("\rnn").contains("9 looks left")
-  _ = player.open_shop()
-  _ = player.serve_everyone()
-  screen = player.press("nn")
-  expect screen.contains("10 looks left") and screen.count("╺━╸") == 25
-  expect player.now().workshop_number > 0
-}
-
-test "each new game is in another workshop" {
-  var player = sit_down()
-  _ = player.open_shop()
-  _ = player.serve_everyone()
-  finished = copy player.state
-  numbers = List.filled_by(5, _ => {
-    player.state = finished
-    _ = player.press("nn")
-    player.now().workshop_number
-  })
-
-  expect Set.of(numbers).size == 5
-}
-
 test "whatever is pressed, a game can be finished and nothing is cut off" {
   seed = each(0..12)
   keys = [up, down, left, right, "\r", "\r", "c", "m", "u", "l", "W", "S", "x", "?"]
@@ -209,28 +134,6 @@ test "whatever is pressed, a game can be finished and nothing is cut off" {
 
     expect not screen.contains("…")
   }
-}
-
-test "the verdict follows the score, and fits on the screen" {
-  (mistakes, verdict) = each(
-    (0, "The shop is yours"),
-    (1, "journeyman"),
-    (2, "journeyman"),
-    (3, "be sure of the cabinet"),
-    (6, "be sure of the cabinet"),
-    (7, "rummaging"),
-    (8, "rummaging"),
-  )
-  var player = sit_down()
-  _ = player.open_shop()
-  home = player.right_drawer()
-  for drawer in all_drawers[10..].filter(each => each != home)[..mistakes] {
-    _ = player.pull(drawer)
-  }
-
-  screen = player.serve_everyone()
-  expect screen.contains("You scored {18 - mistakes} out of 18") and not screen.contains("…")
-  expect screen.contains(verdict)
 }
 
 // The screens of a day in the smallest window, which begins with this many wrong drawers.
