@@ -45,7 +45,7 @@ const promises = [
   "Then 6 customers will want things you haven't seen",
   "A find earns 3 points, and a wrong drawer costs 1",
   "Reopening is free",
-  // chalking.tests.
+  // chalk.tests.
   "Chalk your guesses on drawers and cabinet tops",
   // The claim on `is_flagged`.
   "A guess gets a ✗ once you see a thing there that doesn't fit",
