@@ -36,20 +36,24 @@ pub fn Player.press(edit self, keys: Str) -> Text { @screen_after(keys).text() }
 
 pub fn Player.has_quit(self) -> Bool { @session.has_quit() }
 
+pub fn Player.window_size(edit self) -> (Int, Int) {
+  screen = @screen_after("")
+  (screen.columns, screen.rows)
+}
+
 pub fn Player.resize(edit self, size: (Int, Int)) {
   @session.resize(size)
   _ = @press("")
 }
 
-// The arrows that lead from the selection to this spot.
-pub fn Player.way_to(self, spot: Spot) -> Text {
-  from: Spot = match @now().selected() {
+pub fn Player.selected_spot(self) -> Spot {
+  match @now().selected() {
     :top(cabinet) => (cabinet, -1)
     :drawer(drawer) => (drawer.cabinet, drawer.row)
   }
-
-  arrows_between(from, spot).join("")
 }
+
+fn Player.way_to(self, spot: Spot) -> Text { arrows_between(@selected_spot(), spot).join("") }
 
 pub fn arrows_between(from: Spot, to: Spot) -> List<Text> {
   var keys = List<Text>()
@@ -63,10 +67,12 @@ pub fn arrows_between(from: Spot, to: Spot) -> List<Text> {
 // Walks to a drawer such as "C1", or to a top such as "C".
 pub fn Player.walk_to(edit self, name: Str) { _ = @press(@way_to(spot_named(name))) }
 
-// Walks to a drawer with the arrows, and pulls it.
-pub fn Player.pull(edit self, drawer: Drawer) -> Text {
-  @press("{@way_to((drawer.cabinet, drawer.row))}\r")
+// The keys that walk to a drawer and pull it.
+pub fn Player.keys_to_pull(self, drawer: Drawer) -> Text {
+  "{@way_to((drawer.cabinet, drawer.row))}\r"
 }
+
+pub fn Player.pull(edit self, drawer: Drawer) -> Text { @press(@keys_to_pull(drawer)) }
 
 pub fn Player.pull_named(edit self, name: Str) -> Text { @press("{@way_to(spot_named(name))}\r") }
 
@@ -79,6 +85,10 @@ pub fn Player.take_ten_looks(edit self) {
 pub fn Player.open_shop(edit self) -> Text {
   @take_ten_looks()
   @press("c")
+}
+
+pub fn Player.shut_drawers(self) -> List<Drawer> {
+  all_drawers.filter(drawer => not @now().game.opened.has(drawer))
 }
 
 pub fn Player.wanted(self) -> Item { game.wanted_in(@now().game) }

@@ -2,7 +2,6 @@
 // window.
 import random
 import /src/app { App }
-import /src/filing { all_drawers }
 import ./player { Player, down, left, resume, right, sit_down, up }
 import ./screen { flagged }
 
@@ -66,7 +65,7 @@ pub fn moments_of_day(seed: Int) -> List<App> {
     if player.state.is_reading_letter { _ = player.press("?") }
     if player.now().is_holding_chalk() { _ = player.press("k") }
     played = player.now().game
-    shut = all_drawers.filter(drawer => not played.opened.has(drawer))
+    shut = player.shut_drawers()
     _ = match played.stage {
       :over => return moments
       _ if played.can_move_on() => player.press("c")
