@@ -22,10 +22,8 @@ type Model {
   finds: Int = 0,
   // Each wrong drawer, with the thing that was then asked for.
   mistakes: List<(Drawer, Item)> = [],
-  // What the game should say about the last drawer that was pulled.
-  news: Text = "Nothing is labeled",
-  // The drawer that the game should say stays shut, once the customers have begun to come.
-  stuck: Text? = none,
+  // How the game should begin to tell of the last drawer that was pulled, if it should at all.
+  message: Text? = none,
   // Where the chalk is, while it's in hand.
   chalk_at: Spot? = none,
   // Each mark, as the word that it reads.
@@ -47,8 +45,9 @@ type Model {
 
 const filter_keys = ["m", "u", "l", "w", "s"]
 
+// Any key, anywhere. It asks a question, is read by the letter, takes a step back or acts.
 // `request` is what the game says is wanted after this key.
-fn Model.press(edit self, key: Str, request: Item?) {
+fn Model.follow_key(edit self, key: Str, request: Item?) {
   question = @question_for(key)
   (@reply, @is_just_back) = (question, false)
   if question is not none { return }
@@ -59,7 +58,7 @@ fn Model.press(edit self, key: Str, request: Item?) {
   }
 
   had_chalk = @chalk_at is not none
-  @step(key, request)
+  if key == "z" { @take_back() } else { @act_and_keep_step(key, request) }
   @is_just_back = had_chalk and @chalk_at is none and key is "\r" | " " | "z"
 }
 
@@ -71,22 +70,20 @@ fn Model.question_for(self, key: Str) -> Text? {
   if key is not "\r" | " " or not @is_just_back { return none }
 
   var trial = Model { ..self, past: [] }
-  trial.play(key, none)
+  trial.act(key, none)
   if trial.opened == @opened { none } else { "Press Enter again to open {name_of(@cursor)}." }
 }
 
-fn Model.step(edit self, key: Str, request: Item?) {
-  if key == "z" {
-    match @past.pop() {
-      some(before) => self = Model { ..before, past: @past, requests: @requests }
-      none => @reply = "Nothing to take back."
-    }
-
-    return
+fn Model.take_back(edit self) {
+  match @past.pop() {
+    some(before) => self = Model { ..before, past: @past, requests: @requests }
+    none => @reply = "Nothing to take back."
   }
+}
 
+fn Model.act_and_keep_step(edit self, key: Str, request: Item?) {
   before = Model { ..self, past: [] }
-  @play(key, request)
+  @act(key, request)
   if @secrets_learned() != before.secrets_learned() {
     @past.clear()
   } else if not @looks_like(before) {
@@ -107,12 +104,13 @@ fn Model.looks_like(self, other: Model) -> Bool {
     and @words == other.words
     and (@chalk_at is none) == (other.chalk_at is none)
     and @shows_marks_at_end == other.shows_marks_at_end
-    and if @phase is :served(_) | :closed { @stuck == other.stuck } else { @news == other.news }
+    and @message == other.message
 }
 
-fn Model.play(edit self, key: Str, request: Item?) {
+// Does a key's job at the cabinets, and leaves the past alone.
+fn Model.act(edit self, key: Str, request: Item?) {
   if @chalk_at is some(spot) {
-    @press_with_chalk(key, spot)
+    @act_with_chalk(key, spot)
     if key != "c" { return }
   }
 
@@ -135,7 +133,7 @@ fn Model.play(edit self, key: Str, request: Item?) {
   }
 }
 
-fn Model.press_with_chalk(edit self, key: Str, spot: Spot) {
+fn Model.act_with_chalk(edit self, key: Str, spot: Spot) {
   var cabinet = spot.0, row = spot.1
   if key == left { cabinet = max(cabinet - 1, 0) }
   if key == right { cabinet = min(cabinet + 1, 4) }
@@ -199,36 +197,35 @@ fn name_of(drawer: Drawer) -> Text { "{Char(u8('A' + drawer.cabinet))}{drawer.ro
 
 fn Model.pull(edit self) {
   name = name_of(@cursor)
+  is_open = @opened.has(@cursor)
   match @phase {
-    _ if @opened.has(@cursor) => @news = "You look through {name} again, which is free."
-    :looking if @opened.size < 10 => @news = "You open {name}."
+    :served(_) | :closed if is_open => @message = none
+    _ if is_open => @message = "You look through {name} again, which is free."
+    :looking if @opened.size < 10 => @message = "You open {name}."
     :waiting(item) if @contents[@cursor].has(item) => {
+      @message = none
       @phase = :served(item)
       @finds += 1
     }
     :waiting(item) => {
-      @news = "It isn't in {name}, and that costs a point."
+      @message = "It isn't in {name}, and that costs a point."
       @mistakes.push((@cursor, item))
     }
-    :looking => {
-      @news = "You have no looks left, so {name} stays shut."
-      return
-    }
-    :served(_) | :closed => {
-      @stuck = name
-      return
-    }
+    :looking => return @refuse("You have no looks left")
+    :served(_) => return @refuse("Nobody is waiting")
+    :closed => return @refuse("The day is over")
   }
 
-  @stuck = none
   @opened.add(@cursor)
   @filter.clear()
 }
 
+fn Model.refuse(edit self, reason: Str) { @message = "{reason}, so {name_of(@cursor)} stays shut." }
+
 fn Model.call_customer(edit self, request: Item?) {
   if @phase is :waiting(_) | :closed or @opened.size < 10 { return }
   if @phase is :looking { @right_at_first_call = @right_marks() }
-  @stuck = none
+  @message = none
   @filter.clear()
   if @finds == 6 or @opened.size == 25 {
     @phase = :closed
@@ -240,7 +237,6 @@ fn Model.call_customer(edit self, request: Item?) {
   expect all_drawers.all(drawer => not (@opened.has(drawer) and @contents[drawer].has(item)))
   expect @requests.get_or_insert(@finds, item) == item
   @phase = :waiting(item)
-  @news = "Which drawer is it in?"
 }
 
 fn Model.turn(edit self, feature: Feature, is_forward: Bool) {
@@ -318,9 +314,8 @@ fn Model.expect_screen(self, screen: Frame) {
     :looking => ""
     :waiting(item) => item_row("Find:", item)
     :served(item) => item_row("Found", item)
-    :closed => match @stuck {
-      some(name) =>
-        "The day is over, so {name} stays shut. Press n for a new workshop, or q to quit."
+    :closed => match @message {
+      some(message) => "{message} Press n for a new workshop, or q to quit."
       none => "Press n for a new workshop, or q to quit."
     }
   }
@@ -352,10 +347,10 @@ fn Model.key_lines(self) -> List<Text> {
 fn Model.expect_story(self, event: Str, advice: Str) {
   if @reply is some(reply) { expect advice == reply } else { @expect_advice(advice) }
   match @phase {
-    :looking => expect event.starts_with(@news)
+    :looking => expect event.starts_with(@message else "Nothing is labeled")
     :waiting(_) => expect event.contains(" comes in.")
-    :served(item) => expect match @stuck {
-      some(name) => event == "Nobody is waiting, so {name} stays shut."
+    :served(item) => expect match @message {
+      some(message) => event == message
       none => event.ends_with(" is glad of the {item.name()}. You earn 3 points.")
     }
     :closed => {
@@ -372,7 +367,7 @@ fn Model.expect_advice(self, advice: Str) {
     :looking if @chalk_at is not none => advice.starts_with("Write a guess with m, u, l, w or s")
     :looking if @opened.size == 0 => advice.starts_with("Choose a drawer with the arrows")
     :looking => advice.starts_with("Filter with m, u, l, w or s")
-    :waiting(_) => advice.starts_with(@news)
+    :waiting(_) => advice.starts_with(@message else "Which drawer is it in?")
     :served(_) if @finds == 6 => advice.starts_with("That was the last customer.")
     :served(_) if @opened.size == 25 => advice.starts_with("Every drawer is open")
     :served(_) => advice.starts_with("Press c to call the next customer.")
@@ -507,7 +502,7 @@ fn Model.keys_to_be_right(self, spot: Spot) -> List<Text> {
   for key in filter_keys {
     var trial = copy self
     for presses in 1..=5 {
-      trial.play(key, none)
+      trial.act(key, none)
       if trial.is_his_label(spot, trial.words[spot]) { return List.filled(presses, "{key}") }
     }
   }
@@ -542,36 +537,44 @@ fn model_of(player: Player) -> Model {
 fn press_in_both(edit player: Player, edit model: Model, keys: [Text]) {
   screen = player.screen_after(keys.join(""))
   request: Item? = if player.now().game.stage is :searching(item) { item } else { none }
-  for key in keys { model.press(key, request) }
+  for key in keys { model.follow_key(key, request) }
   model.expect_screen(screen)
   expect not player.has_quit()
 }
 
-// Returns the model as it is a few keys after the end of the game. `chalking` is the share of the
-// turns that go to the chalk, `undoing` of those that go to z, and `slipping` of those that slip.
-fn expect_game_like_model(
-  seed: Int,
-  rows: Int,
+// How a player plays. Each share is of the turns that the one before it leaves.
+data Habits {
+  // The chance of going straight to the drawer that holds the request.
   skill: F64,
-  chalking: F64? = none,
-  undoing: F64? = none,
   slipping: F64? = none,
-) -> Model {
-  var player = sit_down(seed, size: (80, rows)), hand = random.stream(seed, 1), turns_after_end = 0
-  var model = model_of(player)
-  while turns_after_end < if chalking is none { 5 } else { 25 } {
-    keys: List<Text> = if slipping is some(share) and hand.chance(share) {
-      choose_slips(edit hand)
-    } else if undoing is some(share) and hand.chance(share) {
-      List.filled(1 + hand.below(3), "z")
-    } else if chalking is some(share) and hand.chance(share) {
-      model.choose_chalk_keys(edit hand)
-    } else {
-      model.choose_keys(skill, edit hand)
-    }
+  undoing: F64? = none,
+  chalking: F64? = none,
+}
 
-    press_in_both(edit player, edit model, keys)
-    if model.phase is :closed { turns_after_end += 1 }
+// The keys of one turn.
+fn Model.choose_turn(self, habits: Habits, edit hand: Rng) -> List<Text> {
+  if habits.slipping is some(share) and hand.chance(share) {
+    choose_slips(edit hand)
+  } else if habits.undoing is some(share) and hand.chance(share) {
+    List.filled(1 + hand.below(3), "z")
+  } else if habits.chalking is some(share) and hand.chance(share) {
+    @choose_chalk_keys(edit hand)
+  } else {
+    @choose_keys(habits.skill, edit hand)
+  }
+}
+
+// With marks there's more to try after closing up: swapping the labels, and then filtering, pulling
+// and taking steps back while the marks and their flags show.
+const turns_to_review_marks = 25
+
+// Returns the model as it is some turns after the end of the game.
+fn expect_game_like_model(seed: Int, rows: Int, habits: Habits, turns_after_end: Int = 5) -> Model {
+  var player = sit_down(seed, size: (80, rows)), hand = random.stream(seed, 1)
+  var model = model_of(player), turns_closed = 0
+  while turns_closed < turns_after_end {
+    press_in_both(edit player, edit model, model.choose_turn(habits, edit hand))
+    if model.phase is :closed { turns_closed += 1 }
   }
 
   model
@@ -579,16 +582,18 @@ fn expect_game_like_model(
 
 test "the screen agrees with the model through a full day" {
   rows = each(22, 24, 31, 32, 60)
-  expect expect_game_like_model(seed: rows, rows, skill: 0.7).finds == 6
+  expect expect_game_like_model(seed: rows, rows, Habits { skill: 0.7 }).finds == 6
 }
 
 test "the screen agrees with the model when wrong guesses end the day early" {
-  expect expect_game_like_model(seed: each(1, 2), rows: 24, skill: 0.0).finds < 6
+  expect expect_game_like_model(seed: each(1, 2), rows: 24, Habits { skill: 0.0 }).finds < 6
 }
 
 test "the screen agrees with the model through a day with the chalk" {
   rows = each(22, 23, 32)
-  model = expect_game_like_model(seed: 100 + rows, rows, skill: 0.7, chalking: 0.5)
+  habits = Habits { skill: 0.7, chalking: 0.5 }
+  model =
+    expect_game_like_model(seed: 100 + rows, rows, habits, turns_after_end: turns_to_review_marks)
 
   // Otherwise the counts and the flags at the end would hardly have been tried.
   expect model.right_at_first_call > 0 and model.right_marks() != model.right_at_first_call
@@ -597,13 +602,15 @@ test "the screen agrees with the model through a day with the chalk" {
 
 test "the screen agrees with the model through a day of taking steps back" {
   seed = each(0..4)
-  model = expect_game_like_model(seed, rows: 22, skill: 0.7, chalking: 0.25, undoing: 0.3)
+  habits = Habits { skill: 0.7, chalking: 0.25, undoing: 0.3 }
+  model = expect_game_like_model(seed, rows: 22, habits, turns_after_end: turns_to_review_marks)
   expect model.finds == 6
 }
 
 test "the screen agrees with the model through a day of slips" {
   seed = each(0..6)
-  _ = expect_game_like_model(seed, rows: 22, skill: 0.7, chalking: 0.1, undoing: 0.1, slipping: 0.4)
+  habits = Habits { skill: 0.7, chalking: 0.1, undoing: 0.1, slipping: 0.4 }
+  _ = expect_game_like_model(seed, rows: 22, habits, turns_after_end: turns_to_review_marks)
 }
 
 // A day in which the player opens up to this many wrong drawers, spread over the customers. One of
