@@ -80,7 +80,7 @@ pub fn App.now(self) -> read Scene { @history.now }
 // Every key comes here. It either asks a question or does its job, and never both.
 pub fn App.press(edit self, key: Key, is_window_too_small: Bool) -> Exit? {
   spec is_at_cabinets = not is_window_too_small and not (old @is_reading_letter)
-  spec is_over = (old @history.now.game.stage) is :over
+  spec before = old @history.now
 
   // A question changes nothing in the game, and isn't a step.
   claim if @last_key is :asked(_) {
@@ -93,19 +93,30 @@ pub fn App.press(edit self, key: Key, is_window_too_small: Bool) -> Exit? {
     == (key is :quit and is_at_cabinets and old @last_key != :asked(:quit))
   claim (result == :quit) == (key is :quit and @last_key is not :asked(_))
 
-  spec may_start_again = key is :start_again and is_at_cabinets and is_over
+  spec may_start_again = key is :start_again and is_at_cabinets and before.game.stage is :over
   claim (@last_key == :asked(:start_again))
     == (may_start_again and old @last_key != :asked(:start_again))
   claim (result == :start_again) == (may_start_again and @last_key is not :asked(_))
 
   // A pull is asked about just when it may be one too many, and would open a shut drawer.
-  spec before = old @history.now
   claim (@last_key == :asked(:open))
     == (key is :enter
       and is_at_cabinets
       and old @last_key is :came_back
       and before.mode is not :chalking(_)
       and after_opening(before.game, before.selected_drawer()).opened != before.game.opened)
+
+  // That's just after an Enter that left the letter, or an Enter or z that put down the chalk.
+  claim (@last_key is :came_back)
+    == if is_at_cabinets {
+      key is :enter | :take_back
+        and before.mode is :chalking(_)
+        and @history.now.mode is not :chalking(_)
+    } else {
+      key is :enter and not is_window_too_small
+    }
+
+  claim if @last_key is :nothing_to_take_back { key is :take_back }
 
   // Nothing is asked where it couldn't be read, and nobody spends a look that they can't see.
   if is_window_too_small {

@@ -69,7 +69,7 @@ fn is_flagged(scene: Scene, place: Place) -> Bool {
 // What's written on a cabinet's top and base. The labels only go on when the game is over.
 fn plates(scene: Scene, cabinet: Slot) -> (Text, Text) {
   // At the end, a top has the letter under which the notebook lists its things, and their label.
-  claim if scene.game.revealed_system() is some(system) and not scene.is_reviewing_chalk() {
+  claim if scene.game.revealed_system() is some(system) and scene.mode is not :reviewing(_) {
     result.1 == "by {system.drawers_by[cabinet].title.lower_ascii()}" and every item: Item {
       if system.place(item).cabinet == cabinet {
         result.0 == "{system.place(item).name()[..1]} {item.label(system.cabinets_by)}"
@@ -139,7 +139,7 @@ fn draw_front(
 // mark. A drawer lights up when everything in it passes the filter.
 fn face(scene: Scene, drawer: Drawer) -> (Text, Style) {
   // Unless his labels show, every shut drawer looks the same, but for the player's own mark.
-  spec shows_marks = scene.game.stage is not :over or scene.is_reviewing_chalk()
+  spec shows_marks = scene.game.stage is not :over or scene.mode is :reviewing(_)
   claim if shows_marks and not scene.game.opened.has(drawer) {
     result.1 == shut_face and match scene.chalk.mark(:drawer(drawer)) {
       some(mark) => result.0 == marked_face(mark, is_opened: false)
@@ -155,7 +155,7 @@ fn face(scene: Scene, drawer: Drawer) -> (Text, Style) {
   }
 
   // His label is true of anything that belongs in the drawer.
-  claim if scene.game.revealed_system() is some(system) and not scene.is_reviewing_chalk() {
+  claim if scene.game.revealed_system() is some(system) and scene.mode is not :reviewing(_) {
     every item: Item {
       if system.puts(item, drawer) { result.0 == item.label(system.drawers_by[drawer.cabinet]) }
     }

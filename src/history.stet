@@ -51,16 +51,17 @@ spec fn has_learned_more(played: Game, before: Game) -> Bool {
 
 pub fn History.new(take first: Scene) -> History { History { now: first } }
 
-pub fn History.can_take_back(self) -> Bool { @earlier is not none }
+pub spec fn History.can_take_back(self) -> Bool { @earlier is not none }
 
 // Moving isn't a step.
 pub fn History.move(edit self, direction: Direction) {
-  claim identical(@earlier, old @earlier)
+  claim identical(@now, after_moving(old @now, direction)) and identical(@earlier, old @earlier)
 
   @now.move(direction)
 }
 
 pub fn History.act(edit self, action: Action) {
+  claim identical(@now, after_acting(old @now, action))
   claim keeps_steps(self, old self)
 
   before = Frozen.of(self)
@@ -110,4 +111,17 @@ pub fn History.take_back(edit self) -> Bool {
   earlier = @earlier else return false
   self = copy earlier.value
   true
+}
+
+// A claim can't call a method that edits, so the claims above call these.
+fn after_moving(before: Scene, direction: Direction) -> Scene {
+  var after = copy before
+  after.move(direction)
+  after
+}
+
+fn after_acting(before: Scene, action: Action) -> Scene {
+  var after = copy before
+  after.act(action)
+  after
 }

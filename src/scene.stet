@@ -65,8 +65,8 @@ pub fn Scene.selected_drawer(self) -> Drawer { @selected().nearest_drawer() }
 // The selection stops at the edges, and below the tops unless the chalk is in hand.
 pub fn Scene.move(edit self, direction: Direction) {
   claim identical(self, Scene { ..old self, mode: @mode })
-  claim @is_holding_chalk() == old @is_holding_chalk()
-  claim @is_reviewing_chalk() == old @is_reviewing_chalk()
+  claim (@mode is :chalking(_)) == (old @mode is :chalking(_))
+  claim (@mode is :reviewing(_)) == (old @mode is :reviewing(_))
 
   next = @selected().neighbor(direction) else return
   @mode = match @mode {
@@ -143,7 +143,7 @@ fn Scene.move_on(edit self) {
   }
 
   // Either way, the chalk is put down.
-  claim not @is_holding_chalk() and @is_reviewing_chalk() == old @is_reviewing_chalk()
+  claim @mode is not :chalking(_) and (@mode is :reviewing(_)) == (old @mode is :reviewing(_))
   claim identical(@chalk.marks, old @chalk.marks) and @chalk.is_used == old @chalk.is_used
 
   @put_down_chalk()
@@ -219,7 +219,8 @@ fn Scene.rub_out_mark(edit self) {
 // Swaps between his labels and the player's marks, once those have been judged.
 fn Scene.swap_labels(edit self) {
   claim identical(self, Scene { ..old self, mode: @mode })
-  claim @selected() == old @selected() and @is_holding_chalk() == old @is_holding_chalk()
+  claim @selected() == old @selected()
+  claim (@mode is :chalking(_)) == (old @mode is :chalking(_))
 
   if @chalk_tally() is none { return }
   drawer = @selected_drawer()
