@@ -16,8 +16,8 @@ None.
    looks, my score or what customers ask for.
 5. Nothing is given away. I never see inside a drawer that I haven't opened, or see the system before the
    day is over. Until then, only the opened drawers tell me where a request is or whether a mark is right.
-   Nothing else hints at it or at what a shut drawer holds: not a color, the order in which customers ask,
-   a drawer that stays shut or a question.
+   Nothing else hints at what a shut drawer holds: not a color, the order in which customers ask, a pull
+   that's refused or a question.
 6. What I'm shown is true: the notebook, the drawers that light up, both counts of my chalk, and what the
    game says about my keys and my mistakes. At the end, each cabinet has the letter that the notebook uses
    for it, and each of his labels is true of everything in its cabinet or drawer.
